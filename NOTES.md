@@ -1,0 +1,26 @@
+# Notes
+
+## Open questions
+- **Should a report of an old epoch still pass?** The spec only rules out epochs that a node hasn't
+  reached. A report is judged against the baseline of the epoch that it's tagged with, so a device
+  that never upgrades, and says so, keeps passing.
+- **Does a withdrawal beat a quorum that has already voted?** It can't, since a node that's out of
+  reach may have promoted the candidate already. So a withdrawal is a request: it succeeds unless a
+  quorum voted before their nodes heard of it, and the operator is told if it came too late.
+- **What if two candidates are staged for one epoch?** They could split the canaries so that neither
+  wins. So the later one replaces the earlier, just as if the earlier had been withdrawn.
+- **Does a match expire?** It doesn't. A canary's match counts for that digest and that epoch, even
+  if it came before the candidate was staged, or the canary reports something else afterward.
+
+## Rules that must always hold
+1. No two nodes ever judge reports of the same epoch against different baselines, whatever crashes
+   and whatever is lost. Nor does one node change its mind.
+2. No candidate is promoted until a quorum of different canaries has matched it, and a quorum is
+   always more than half of the canaries.
+3. A report of an epoch that the node hasn't reached never passes. Any other verdict depends only on
+   the measurement and that epoch's baseline.
+4. Once any node says that a candidate is dropped, no node ever promotes it.
+5. A node that restarts remembers everything that it has told anyone.
+6. Once the faults stop, every node reaches the same epoch, and a candidate that a quorum matched is
+   promoted, unless it was withdrawn or replaced.
+7. The same seed, options and script always give the same run.
