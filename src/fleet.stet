@@ -1,0 +1,45 @@
+// The facts about a fleet that every node is given, and that never change.
+import ./firmware { Baseline }
+
+// Nodes and canaries count from 0 in the code, and from 1 in their names.
+pub type NodeId = Size
+pub type Canary = Size
+
+// Epoch 0 is the one that a fleet starts in.
+pub type Epoch = Size
+
+pub type Count = Int where 1 <= it <= 65_535
+
+pub data Fleet { nodes: Count, canaries: Count, quorum: Count, first_baseline: Baseline }
+  where quorum <= canaries < 2 * quorum
+
+// The smallest quorum that this many canaries allow.
+pub fn majority(canaries: Count) -> Count {
+  claim 2 * (result - 1) <= canaries < 2 * result
+
+  canaries / 2 + 1
+}
+
+// The only node that may cast this canary's ballots.
+pub fn Fleet.home(self, canary: Canary) -> NodeId {
+  claim result < @nodes
+
+  canary % @nodes
+}
+
+pub fn node_name(node: NodeId) -> Text { "n{node + 1}" }
+
+pub fn canary_name(canary: Canary) -> Text { "c{canary + 1}" }
+
+test majority {
+  1 => 1
+  2 => 2
+  4 => 3
+  5 => 3
+}
+
+test "canaries are dealt out to the nodes in turn" {
+  first_baseline = Baseline { name: "v1", digest: "a1" }
+  fleet = Fleet { nodes: 3, canaries: 5, quorum: 3, first_baseline }
+  expect [0, 1, 2, 3, 4].map(canary => node_name(fleet.home(canary))).join(" ") == "n1 n2 n3 n1 n2"
+}
