@@ -1,0 +1,112 @@
+// The election of one epoch's baseline, as one node sees it.
+//
+// A canary's home node casts one ballot for it on each candidate, either a vote or a refusal, and
+// never takes it back. A quorum of votes promotes the candidate. So many refusals that a quorum is
+// out of reach drop it. A canary that has voted can't vote for another candidate until the first is
+// dropped, and any two quorums share a canary, so at most one candidate wins.
+import ./firmware { Baseline, Digest }
+import ./fleet { Canary, Fleet, NodeId }
+
+// The operator numbers each staging, so a baseline that's staged again is a new candidate.
+pub data Candidate { serial: Size, baseline: Baseline }
+
+// Something that stays true once it's true, so it does no harm to hear it late or twice.
+pub type Fact =
+  | staged(Candidate)
+  | withdrawal(Candidate)  // The operator asked to drop it.
+  | measured(Canary, Digest)
+  | vote(Canary, Candidate)
+  | refusal(Canary, Candidate)
+  | dropped(Candidate)
+  | promoted(Candidate)
+
+// The facts are kept in the order they were recorded, so each comes after its evidence.
+pub type Round {
+  pub readonly fleet: Fleet,
+  pub readonly node: NodeId,
+  pub readonly facts: Set<Fact>,
+}
+
+pub fn Round.new(fleet: Fleet, node: NodeId) -> Round { Round { fleet, node, facts: Set() } }
+
+// Adds a fact that's new and allowed, and returns whether it did. Nothing else changes a Round, so
+// the same rules hold for the node's own decisions, its peers' messages and its disk.
+pub fn Round.record(edit self, fact: Fact) -> Bool {
+  if @facts.has(fact) or not @allows(fact) { return false }
+  @facts.add(fact)
+  true
+}
+
+fn Round.allows(self, fact: Fact) -> Bool {
+  match fact {
+    :staged(_) | :withdrawal(_) | :measured(_, _) => true
+    :vote(canary, candidate) => not @is_home_of(canary) or @may_vote(canary, candidate)
+    :refusal(canary, candidate) =>
+      not @is_home_of(canary) or not @facts.has(:vote(canary, candidate))
+    :dropped(candidate) => @refusals(candidate) > @fleet.canaries - @fleet.quorum
+    :promoted(candidate) => @votes(candidate) >= @fleet.quorum
+  }
+}
+
+fn Round.is_home_of(self, canary: Canary) -> Bool { @fleet.home(canary) == @node }
+
+fn Round.may_vote(self, canary: Canary, candidate: Candidate) -> Bool {
+  @facts.has(:measured(canary, candidate.baseline.digest))
+    and not @facts.has(:refusal(canary, candidate))
+    and not @has_live_vote(canary)
+}
+
+// Whether the canary has voted for a candidate that may still win.
+fn Round.has_live_vote(self, canary: Canary) -> Bool {
+  @facts.any(
+    fact => fact is :vote(voter, held) and voter == canary and not @facts.has(:dropped(held))
+  )
+}
+
+pub fn Round.votes(self, candidate: Candidate) -> Int {
+  var count = 0
+  for canary in 0..@fleet.canaries {
+    if @facts.has(:vote(canary, candidate)) { count += 1 }
+  }
+
+  count
+}
+
+fn Round.refusals(self, candidate: Candidate) -> Int {
+  var count = 0
+  for canary in 0..@fleet.canaries {
+    if @facts.has(:refusal(canary, candidate)) { count += 1 }
+  }
+
+  count
+}
+
+// What the node would like to record next. `record` turns down whatever isn't allowed yet, so a
+// mistake here could stall an election, but couldn't give it two winners.
+pub fn Round.proposals(self, is_next_epoch: Bool) -> List<Fact> {
+  staged = @facts.filter_map(fact => if fact is :staged(candidate) { candidate } else { none })
+  newest = staged.max_by(candidate => candidate.serial) else return []
+  var proposals = List<Fact>()
+  for candidate in staged {
+    if @facts.has(:dropped(candidate)) { continue }
+    is_wanted = candidate == newest and not @facts.has(:withdrawal(candidate))
+    for canary in @node..@fleet.canaries by @fleet.nodes {
+      if not is_wanted {
+        proposals.push(:refusal(canary, candidate))
+      } else if is_next_epoch {
+        proposals.push(:vote(canary, candidate))
+      }
+    }
+
+    proposals.push(:dropped(candidate))
+    if is_next_epoch { proposals.push(:promoted(candidate)) }
+  }
+
+  proposals
+}
+
+// A promotion with the votes for it, which is all that another node needs to promote it too.
+pub fn Round.notice(self, winner: Candidate) -> List<Fact> {
+  @facts.keys()
+    .filter(fact => fact is :vote(_, candidate) | :promoted(candidate) and candidate == winner)
+}

@@ -1,0 +1,59 @@
+import ./samples { five_canaries, v2, v3 }
+
+// Node 0's round, which is home to canaries 0 and 3.
+fn round_with(facts: [Fact]) -> Round {
+  var round = Round.new(five_canaries, 0)
+  for fact in facts { expect round.record(fact) }
+  round
+}
+
+test "a canary only votes for what it measured" {
+  round = round_with([:measured(0, "b2")])
+  expect round.allows(:vote(0, v2))
+  expect not round.allows(:vote(0, v3))
+  expect not round.allows(:vote(3, v2))
+}
+
+test "a ballot is never taken back" {
+  expect not round_with([:measured(0, "b2"), :vote(0, v2)]).allows(:refusal(0, v2))
+  expect not round_with([:measured(0, "b2"), :refusal(0, v2)]).allows(:vote(0, v2))
+}
+
+test "a canary votes again only once its first choice is dropped" {
+  var round = round_with([:measured(0, "b2"), :measured(0, "c3"), :vote(0, v2)])
+  for canary in [1, 2, 4] {
+    expect not round.record(:dropped(v2))
+    expect not round.record(:vote(0, v3))
+    expect round.record(:refusal(canary, v2))
+  }
+
+  expect round.record(:dropped(v2))
+  expect round.record(:vote(0, v3))
+}
+
+test "a promotion takes a quorum of different canaries, for the same candidate" {
+  var round = round_with([:vote(1, v2), :vote(2, v2), :vote(4, v3), :vote(5, v2)])
+  expect not round.record(:vote(2, v2))
+  expect not round.record(:promoted(v2))
+
+  expect round.record(:vote(4, v2))
+  expect round.record(:promoted(v2))
+}
+
+test "a node proposes votes for its own canaries, and only in the next epoch" {
+  round = round_with([:staged(v2)])
+  expect round.proposals(true) == [:vote(0, v2), :vote(3, v2), :dropped(v2), :promoted(v2)]
+  expect round.proposals(false) == [:dropped(v2)]
+}
+
+test "a candidate that's withdrawn or replaced is refused" {
+  round = round_with([each(Fact.withdrawal(v2), :staged(v3)), :staged(v2)])
+  proposals = round.proposals(each(true, false))
+  expect proposals.has(:refusal(0, v2)) and proposals.has(:refusal(3, v2))
+  expect not proposals.has(:vote(0, v2))
+}
+
+test "a notice has the winner's votes, and then its promotion" {
+  round = round_with([:vote(1, v2), :vote(2, v3), :vote(1, v3), :vote(4, v3), :promoted(v3)])
+  expect round.notice(v3) == [:vote(2, v3), :vote(1, v3), :vote(4, v3), :promoted(v3)]
+}
