@@ -1,0 +1,130 @@
+// The rules that each collector node follows, with no disk, network or clock.
+import ./firmware { Baseline, Digest, Verdict }
+import ./fleet { Canary, Epoch, Fleet, NodeId }
+import ./round { Candidate, Fact, Round }
+
+// A fact from the election for `epoch`.
+pub data Entry { epoch: Epoch, fact: Fact }
+
+// `reached` is the sender's epoch, which tells the receiver what notices the sender lacks.
+pub data Message { from: NodeId, reached: Epoch, entries: List<Entry> }
+
+pub type Device = canary(Canary) | ordinary(Text)
+pub data Report { device: Device, epoch: Epoch, measurement: Digest }
+
+pub type Node {
+  pub readonly fleet: Fleet,
+  pub readonly id: NodeId,
+  pub readonly journal: List<Entry> = [],  // All that the node knows, in the order it learned it.
+  pub readonly winners: List<Candidate> = [],  // Those of epoch 1, epoch 2 and so on.
+  rounds: Map<Epoch, Round> = Map(),
+}
+
+pub fn Node.new(fleet: Fleet, id: NodeId) -> Node { Node { fleet, id } }
+
+// Rebuilds a node from its journal. Returns none for a journal that the rules don't allow.
+pub fn Node.restore(fleet: Fleet, id: NodeId, journal: [Entry]) -> Node? {
+  var node = Node.new(fleet, id)
+  for entry in journal {
+    if not node.knows(entry) and not node.record(entry) { return none }
+  }
+
+  node
+}
+
+pub fn Node.epoch(self) -> Epoch { @winners.size }
+
+pub fn Node.knows(self, entry: Entry) -> Bool {
+  @rounds.get(entry.epoch) is some(round) and round.facts.has(entry.fact)
+}
+
+// Returns none for an epoch that the node hasn't reached.
+pub fn Node.baseline(self, epoch: Epoch) -> Baseline? {
+  if epoch == 0 { @fleet.first_baseline } else { @winners.get(epoch - 1)?.baseline }
+}
+
+pub fn Node.judge(self, report: Report) -> Verdict {
+  baseline = @baseline(report.epoch) else return :unknown_epoch
+  firmware.compare(report.measurement, baseline)
+}
+
+// Judges a report. If it's a canary's, it also counts toward the epoch that it's tagged with.
+pub fn Node.take_report(edit self, report: Report) -> Verdict {
+  verdict = @judge(report)
+  if report.device is :canary(canary) {
+    @learn([Entry { epoch: report.epoch, fact: :measured(canary, report.measurement) }])
+  }
+
+  verdict
+}
+
+// Records what's new, and then casts the ballots and makes the promotions that follow from it.
+pub fn Node.learn(edit self, entries: [Entry]) {
+  var changed = Set<Epoch>()
+  for entry in entries {
+    if @record(entry) { changed.add(entry.epoch) }
+  }
+
+  for epoch in changed {
+    while @decide(epoch) {}
+  }
+
+  // A promotion opens the next election, whose evidence may be here already.
+  if not changed.is_empty() {
+    while @decide(@epoch() + 1) {}
+  }
+}
+
+// Returns whether it recorded anything, which may allow more.
+fn Node.decide(edit self, epoch: Epoch) -> Bool {
+  round = @rounds.get(epoch) else return false
+  proposals = round.proposals(is_next_epoch: epoch == @epoch() + 1)
+  var has_changed = false
+  for fact in proposals {
+    if @record(Entry { epoch, fact }) { has_changed = true }
+  }
+
+  has_changed
+}
+
+// Adds an entry that's new and allowed, and returns whether it did. The elections of the epochs
+// that the node has reached are closed, and it reaches them in order.
+fn Node.record(edit self, entry: Entry) -> Bool {
+  if entry.epoch <= @epoch() { return false }
+  if entry.fact is :promoted(_) and entry.epoch != @epoch() + 1 { return false }
+
+  edit round = @rounds.get_or_insert_by(entry.epoch, () => Round.new(@fleet, @id))
+  if not round.record(entry.fact) { return false }
+  @journal.push(entry)
+  if entry.fact is :promoted(winner) { @winners.push(winner) }
+  true
+}
+
+// All that the node knows of the open elections. It's sent again and again, so nothing has to be
+// acknowledged, and a restart has no conversation to resume.
+pub fn Node.gossip(self) -> Message {
+  var entries = List<Entry>()
+  for epoch, round in @rounds {
+    if epoch <= @epoch() { continue }
+    for fact in round.facts { entries.push(Entry { epoch, fact }) }
+  }
+
+  Message { from: @id, reached: @epoch(), entries }
+}
+
+// Learns from a peer's message. If the peer is behind, returns the promotion notices that it lacks.
+pub fn Node.receive(edit self, message: Message) -> Message? {
+  @learn(message.entries)
+  if message.reached < @epoch() { @notices_after(message.reached) } else { none }
+}
+
+fn Node.notices_after(self, reached: Epoch) -> Message {
+  var entries = List<Entry>()
+  for at in reached..@epoch() {
+    epoch = at + 1
+    round = @rounds.get(epoch) else panic("each winner came from its epoch's round")
+    for fact in round.notice(@winners[at]) { entries.push(Entry { epoch, fact }) }
+  }
+
+  Message { from: @id, reached: @epoch(), entries }
+}

@@ -1,0 +1,137 @@
+import ./samples { five_canaries, v1, v2, v3 }
+
+fn three_nodes() -> List<Node> { List.filled_by(3, id => Node.new(five_canaries, id)) }
+
+fn Node.stage(edit self, epoch: Epoch, candidate: Candidate) {
+  @learn([Entry { epoch, fact: :staged(candidate) }])
+}
+
+fn Node.withdraw(edit self, epoch: Epoch, candidate: Candidate) {
+  @learn([Entry { epoch, fact: :withdrawal(candidate) }])
+}
+
+fn Node.hear_matches(edit self, canaries: [Canary], epoch: Epoch, candidate: Candidate) {
+  for canary in canaries {
+    _ = @take_report(Report {
+      device: :canary(canary),
+      epoch,
+      measurement: candidate.baseline.digest,
+    })
+  }
+}
+
+// Lets these nodes talk for longer than any test here needs, with nothing lost.
+fn talk(edit nodes: [Node], among: [NodeId] = [0, 1, 2]) {
+  for _ in 0..6 {
+    for from in among {
+      for to in among {
+        message = nodes[from].gossip()
+        if nodes[to].receive(message) is some(notices) { _ = nodes[from].receive(notices) }
+      }
+    }
+  }
+}
+
+fn report_of(epoch: Epoch, measurement: Digest) -> Report {
+  Report { device: :ordinary("d1"), epoch, measurement }
+}
+
+test "the third different canary promotes a candidate" {
+  var nodes = three_nodes()
+  nodes[0].stage(1, v2)
+  nodes[1].hear_matches([0, 1, 1, 0], 1, v2)
+  nodes[1].hear_matches([2], 1, v3)                                  // The wrong firmware.
+  nodes[1].hear_matches([3], 0, v2)                                  // The wrong epoch.
+  expect nodes[1].take_report(report_of(1, "b2")) == :unknown_epoch  // Not a canary.
+  talk(edit nodes)
+  expect nodes.all(node => node.epoch() == 0)
+
+  nodes[2].hear_matches([4], 1, v2)
+  talk(edit nodes)
+  expect nodes.all(node => node.winners == [v2])
+}
+
+test "a report is judged against the baseline of its own epoch" {
+  var nodes = three_nodes()
+  nodes[0].stage(1, v2)
+  nodes[0].hear_matches([0, 1, 3], 1, v2)
+  talk(edit nodes, among: [0, 1])
+
+  expect nodes[0].baseline(0) == v1 and nodes[0].baseline(1) == v2.baseline
+  expect nodes[0].judge(report_of(0, "a1")) == :pass
+  expect nodes[0].judge(report_of(0, "b2")) == :drift
+  expect nodes[0].judge(report_of(1, "a1")) == :drift
+  expect nodes[0].judge(report_of(1, "b2")) == :pass
+  expect nodes[0].judge(report_of(2, "b2")) == :unknown_epoch
+  expect nodes[2].judge(report_of(1, each("a1", "b2"))) == :unknown_epoch
+}
+
+test "a node that missed two promotions catches up from one message" {
+  var nodes = three_nodes()
+  nodes[0].stage(2, v3)
+  nodes[0].hear_matches([0, 1, 3], 2, v3)
+  talk(edit nodes, among: [0, 1])
+  expect nodes[0].epoch() == 0  // Epoch 2 waits for epoch 1.
+
+  nodes[0].stage(1, v2)
+  nodes[0].hear_matches([0, 1, 3], 1, v2)
+  talk(edit nodes, among: [0, 1])
+  message = nodes[2].gossip()
+  notices = nodes[1].receive(message) else panic("node 2 is behind")
+  expect nodes[2].receive(notices) is none
+  expect nodes[2].winners == [v2, v3]
+}
+
+test "a withdrawn candidate isn't promoted, and frees its voters" {
+  var nodes = three_nodes()
+  nodes[0].stage(1, v2)
+  nodes[0].hear_matches([0, 1], 1, v2)
+  talk(edit nodes)
+  nodes[2].withdraw(1, v2)
+  talk(edit nodes)
+  nodes[0].hear_matches([2, 3, 4], 1, v2)
+  talk(edit nodes)
+  expect nodes.all(node => node.epoch() == 0 and node.knows(Entry { epoch: 1, fact: :dropped(v2) }))
+
+  nodes[1].stage(1, v3)
+  nodes[1].hear_matches([0, 1, 2], 1, v3)
+  talk(edit nodes)
+  expect nodes.all(node => node.winners == [v3])
+}
+
+test "a quorum that nobody has counted yet outlasts a withdrawal and a rival" {
+  var nodes = three_nodes()
+  for id in 0..3 {
+    nodes[id].stage(1, v2)
+    nodes[id].hear_matches([id], 1, v2)
+    nodes[id].withdraw(1, v2)
+    nodes[id].stage(1, v3)
+    nodes[id].hear_matches([0, 1, 2, 3, 4], 1, v3)
+  }
+
+  talk(edit nodes)
+  expect nodes.all(node => node.winners == [v2])
+}
+
+test "the later candidate wins a split vote" {
+  var nodes = three_nodes()
+  nodes[0].stage(1, v2)
+  nodes[0].hear_matches([0, 3], 1, v2)
+  nodes[1].stage(1, v3)
+  nodes[1].hear_matches([0, 1, 4], 1, v3)
+  talk(edit nodes)
+  expect nodes.all(node => node.winners == [v3])
+}
+
+test "a journal restores its node, unless it breaks the rules" {
+  var nodes = three_nodes()
+  nodes[0].stage(1, v2)
+  nodes[0].hear_matches([0, 1, 3], 1, v2)
+  talk(edit nodes)
+  journal = nodes[0].journal
+  expect Node.restore(five_canaries, 0, journal) == nodes[0]
+  expect Node.restore(five_canaries, 0, journal + journal) == nodes[0]
+
+  without_votes = journal.filter(entry => entry.fact is not :vote(_, _))
+  expect Node.restore(five_canaries, 0, without_votes) is none
+}
