@@ -1,6 +1,6 @@
 // The rules that each collector node follows, with no disk, network or clock.
 import ./firmware { Baseline, Digest, Verdict }
-import ./fleet { Canary, Epoch, Fleet, NodeId }
+import ./fleet { Canary, Epoch, Fleet, NodeId, canary_name }
 import ./round { Candidate, Fact, Round }
 
 // A fact from the election for `epoch`.
@@ -11,6 +11,13 @@ pub data Message { from: NodeId, reached: Epoch, entries: List<Entry> }
 
 pub type Device = canary(Canary) | ordinary(Text)
 pub data Report { device: Device, epoch: Epoch, measurement: Digest }
+
+pub fn Device.name(self) -> Text {
+  match self {
+    :canary(canary) => canary_name(canary)
+    :ordinary(name) => name
+  }
+}
 
 pub type Node {
   pub readonly fleet: Fleet,

@@ -1,0 +1,106 @@
+// A running node. Whatever it has learned is on its disk before it answers, sends or logs anything.
+import bytes { Bytes }
+import logging
+import server/wal
+import ./firmware { Verdict }
+import ./fleet { Canary, Epoch, Fleet, NodeId, canary_name, node_name }
+import ./node { Entry, Message, Node, Report }
+import ./round { Candidate }
+
+// What one step added to the journal. It's a single record, so a crash keeps all of it or none.
+data Step { entries: List<Entry> }
+
+Step is Bytes
+
+pub table DiskProblem | message: LogLine {
+  not_durable         | "the disk has no room to make its log safe"
+  breaks_rules        | "its log holds a decision that the rules don't allow"
+}
+
+// Dropping a Collector is a crash, and `open` is the restart.
+pub unique type Collector { pub readonly node: Node, log: wal.BlockingLog, saved_count: Size }
+
+pub fn Collector.open(folder: Path, fleet: Fleet, id: NodeId) -> Collector {
+  var journal = List<Entry>()
+  log = wal.open_blocking(folder, node_name(id), record => {
+    step = bytes.try_decode<Step>(record) else return false
+    journal.extend(step.entries)
+    true
+  })
+
+  // Otherwise a power failure could still undo what was just replayed.
+  if not log.is_ok() { fail DiskProblem.not_durable }
+
+  node = Node.restore(fleet, id, journal) else fail DiskProblem.breaks_rules
+  Collector { saved_count: node.journal.size, node, log }
+}
+
+pub fn Collector.take_report(edit self, report: Report) -> Verdict {
+  baseline = @node.baseline(report.epoch)
+  verdict = @node.take_report(report)
+  @save()
+
+  var fields: List<(LogLine, LogLine)> = [
+    ("device", "{report.device.name()}"),
+    ("measured", "{report.measurement}"),
+    ("verdict", "{verdict.word}"),
+  ]
+  if baseline is some(used) { fields.push(("baseline", "{used.name}")) }
+  @log_event("judged", report.epoch, fields)
+  verdict
+}
+
+// Takes an instruction from the operator.
+pub fn Collector.learn(edit self, entry: Entry) {
+  @node.learn([entry])
+  @save()
+}
+
+pub fn Collector.receive(edit self, message: Message) -> Message? {
+  notices = @node.receive(message)
+  @save()
+  notices
+}
+
+pub fn Collector.gossip(edit self) -> Message {
+  @save()  // An earlier step may have failed to.
+  @node.gossip()
+}
+
+fn Collector.save(edit self) {
+  entries = @node.journal[@saved_count..]
+  if entries.is_empty() { return }
+  @log.append(bytes.encode(Step { entries }))
+  @saved_count = @node.journal.size
+  for entry in entries { @log_entry(entry) }
+}
+
+fn Collector.log_entry(self, entry: Entry) {
+  match entry.fact {
+    :staged(candidate) => @log_event("staged", entry.epoch, fields_of(candidate))
+    :withdrawal(candidate) => @log_event("withdrawal", entry.epoch, fields_of(candidate))
+    :dropped(candidate) => @log_event("dropped", entry.epoch, fields_of(candidate))
+    :promoted(candidate) => @log_event("promoted", entry.epoch, fields_of(candidate))
+    :vote(canary, candidate) => @log_ballot("voted", entry.epoch, canary, candidate)
+    :refusal(canary, candidate) => @log_ballot("refused", entry.epoch, canary, candidate)
+    :measured(_, _) => {}  // The node that judged the report has logged it.
+  }
+}
+
+// Only the node that cast a ballot logs it.
+fn Collector.log_ballot(self, event: LogLine, epoch: Epoch, canary: Canary, candidate: Candidate) {
+  if @node.fleet.home(canary) != @node.id { return }
+  var fields = fields_of(candidate)
+  fields.push(("canary", "{canary_name(canary)}"))
+  @log_event(event, epoch, fields)
+}
+
+fn Collector.log_event(self, event: LogLine, epoch: Epoch, fields: [(LogLine, LogLine)]) {
+  var all: List<(LogLine, LogLine)> = [("node", "{node_name(@node.id)}")]
+  all.extend(fields)
+  logging.log(:info, event, all, [("epoch", epoch)])
+}
+
+fn fields_of(candidate: Candidate) -> List<(LogLine, LogLine)> {
+  [("candidate", "{candidate.baseline.name}"), ("digest", "{candidate.baseline.digest}")]
+}

@@ -1,0 +1,72 @@
+import system { FakeDisk, FakeLog }
+import ./samples { five_canaries, v1, v2, v3 }
+
+const lone_node = Fleet { nodes: 1, canaries: 1, quorum: 1, first_baseline: v1 }
+
+with Fs, Disk, FileInfo, FileControl = FakeDisk.new(), Log = FakeLog.new()
+
+fn match_of(canary: Canary, candidate: Candidate) -> Report {
+  Report { device: :canary(canary), epoch: 1, measurement: candidate.baseline.digest }
+}
+
+// Has canary 0 vote for v2, and then crashes.
+fn vote_for_v2(fleet: Fleet) -> Node {
+  var collector = Collector.open("data", fleet, 0)
+  collector.learn(Entry { epoch: 1, fact: :staged(v2) })
+  _ = collector.take_report(match_of(0, v2))
+  collector.node
+}
+
+test "votes and promotions survive a power failure" {
+  fleet = each(lone_node, five_canaries)
+  before = vote_for_v2(fleet)
+  Disk.restart(each(0..9))
+  expect Collector.open("data", fleet, 0).node == before
+  expect before.knows(Entry { epoch: 1, fact: :vote(0, v2) })
+}
+
+test "a restarted node doesn't vote against itself" {
+  _ = vote_for_v2(five_canaries)
+  var collector = Collector.open("data", five_canaries, 0)
+  collector.learn(Entry { epoch: 1, fact: :staged(v3) })
+  _ = collector.take_report(match_of(0, v3))
+  expect not collector.node.knows(Entry { epoch: 1, fact: :vote(0, v3) })
+  expect not collector.node.knows(Entry { epoch: 1, fact: :refusal(0, v2) })
+}
+
+test "nothing is said until it's saved" {
+  var collector = Collector.open("data", lone_node, 0)
+  collector.learn(Entry { epoch: 1, fact: :staged(v2) })
+  Disk.failing_syncs = 1000
+  expect collector.take_report(match_of(0, v2)) fails _
+  expect collector.take_report(match_of(0, v2)) fails _
+  expect collector.receive(Message { from: 1, reached: 0, entries: [] }) fails _
+  expect collector.gossip() fails _
+  expect not Log.lines.any(line => line.contains("promoted"))
+}
+
+test "a log from a fleet with a smaller quorum is refused" {
+  _ = vote_for_v2(lone_node)
+  expect Collector.open("data", five_canaries, 0) fails DiskProblem.breaks_rules
+}
+
+test "each event is logged once, with its node" {
+  var collector = Collector.open("data", lone_node, 0)
+  collector.learn(Entry { epoch: 1, fact: :staged(v2) })
+  collector.learn(Entry { epoch: 1, fact: :withdrawal(v2) })
+  collector.learn(Entry { epoch: 1, fact: :staged(v3) })
+  for _ in 0..2 { _ = collector.take_report(match_of(0, v3)) }
+
+  expect Log.lines == [
+    "journal: n1 wasn't in data, so a new empty one was created there",
+    `info: staged node="n1" candidate="v2" digest="b2" epoch=1`,
+    `info: withdrawal node="n1" candidate="v2" digest="b2" epoch=1`,
+    `info: refused node="n1" candidate="v2" digest="b2" canary="c1" epoch=1`,
+    `info: dropped node="n1" candidate="v2" digest="b2" epoch=1`,
+    `info: staged node="n1" candidate="v3" digest="c3" epoch=1`,
+    `info: voted node="n1" candidate="v3" digest="c3" canary="c1" epoch=1`,
+    `info: promoted node="n1" candidate="v3" digest="c3" epoch=1`,
+    `info: judged node="n1" device="c1" measured="c3" verdict="unknown-epoch" epoch=1`,
+    `info: judged node="n1" device="c1" measured="c3" verdict="pass" baseline="v3" epoch=1`,
+  ]
+}
