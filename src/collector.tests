@@ -1,13 +1,9 @@
 import system { FakeDisk, FakeLog }
-import ./samples { five_canaries, v1, v2, v3 }
+import ./samples { five_canaries, match_of, v1, v2, v3 }
 
 const lone_node = Fleet { nodes: 1, canaries: 1, quorum: 1, first_baseline: v1 }
 
 with Fs, Disk, FileInfo, FileControl = FakeDisk.new(), Log = FakeLog.new()
-
-fn match_of(canary: Canary, candidate: Candidate) -> Report {
-  Report { device: :canary(canary), epoch: 1, measurement: candidate.baseline.digest }
-}
 
 // Has canary 0 vote for v2, and then crashes.
 fn vote_for_v2(fleet: Fleet) -> Node {

@@ -1,0 +1,69 @@
+// Real nodes break no rules, so these tests mislead the audit with nodes from separate fleets.
+import ./samples { match_of, v1, v2, v3 }
+
+const pair = Fleet { nodes: 1, canaries: 2, quorum: 2, first_baseline: v1 }
+
+fn node_with(candidate: Candidate, matches: [Canary]) -> Node {
+  var node = Node.new(pair, 0)
+  node.learn([Entry { epoch: 1, fact: :staged(candidate) }])
+  for canary in matches { _ = node.take_report(match_of(canary, candidate)) }
+  node
+}
+
+fn Audit.see_matches(edit self, candidate: Candidate, canaries: [Canary]) {
+  for canary in canaries {
+    @check_verdict(match_of(canary, candidate), 0, :unknown_epoch)
+  }
+}
+
+fn Audit.see_promotion(edit self, candidate: Candidate) {
+  @check_entry(node_with(candidate, [0, 1]), Entry { epoch: 1, fact: :promoted(candidate) })
+}
+
+test "a second baseline is caught" {
+  var audit = Audit.new(pair)
+  for candidate in [v2, v3] { audit.see_matches(candidate, [0, 1]) }
+  for _ in 0..2 { audit.see_promotion(v2) }
+  expect audit.see_promotion(v3) fails :two_baselines
+}
+
+test "one canary that matches twice isn't a quorum" {
+  var audit = Audit.new(pair)
+  audit.see_matches(v2, [0, 0])
+  expect audit.see_promotion(v2) fails :no_quorum
+}
+
+test "a wrong verdict is caught" {
+  var audit = Audit.new(pair)
+  report = Report { device: :ordinary("d1"), epoch: 0, measurement: "a1" }
+  expect audit.check_verdict(report, 0, :pass) succeeds
+  expect audit.check_verdict(report, 0, each(:drift, :unknown_epoch)) fails :wrong_verdict
+  expect audit.check_verdict(Report { ..report, measurement: "b2" }, 0, :pass) fails :wrong_verdict
+  expect audit.check_verdict(Report { ..report, epoch: 1 }, 0, :pass) fails :wrong_verdict
+}
+
+test "a dropped candidate's promotion is caught" {
+  var audit = Audit.new(pair)
+  audit.see_matches(v2, [0, 1])
+  audit.check_entry(node_with(v2, []), Entry { epoch: 1, fact: :dropped(v2) })
+  expect audit.see_promotion(v2) fails :dropped_winner
+}
+
+test "a forgotten vote is caught" {
+  expect check_restart(node_with(v2, [0]), node_with(v2, [0])) succeeds
+  expect check_restart(node_with(v2, [0]), node_with(v2, [])) fails :forgetful_restart
+}
+
+test "a node that's left behind is caught" {
+  var audit = Audit.new(pair)
+  waiting = node_with(v2, [0])
+  audit.see_matches(v2, [0])
+  expect audit.check_settled(waiting) succeeds
+
+  audit.see_matches(v2, [1])
+  expect audit.check_settled(waiting) fails :stalled
+
+  audit.see_promotion(v2)
+  expect audit.check_settled(Node.new(pair, 0)) fails :stalled
+  expect audit.check_settled(node_with(v2, [0, 1])) succeeds
+}
