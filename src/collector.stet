@@ -36,9 +36,9 @@ pub fn Collector.open(folder: Path, fleet: Fleet, id: NodeId) -> Collector {
 }
 
 pub fn Collector.take_report(edit self, report: Report) -> Verdict {
+  @save()  // An earlier step may have failed to.
   baseline = @node.baseline(report.epoch)
   verdict = @node.take_report(report)
-  @save()
 
   var fields: List<(LogLine, LogLine)> = [
     ("device", "{report.device.name()}"),
@@ -47,6 +47,8 @@ pub fn Collector.take_report(edit self, report: Report) -> Verdict {
   ]
   if baseline is some(used) { fields.push(("baseline", "{used.name}")) }
   @log_event("judged", report.epoch, fields)
+
+  @save()
   verdict
 }
 

@@ -60,9 +60,9 @@ test "each event is logged once, with its node" {
     `info: refused node="n1" candidate="v2" digest="b2" canary="c1" epoch=1`,
     `info: dropped node="n1" candidate="v2" digest="b2" epoch=1`,
     `info: staged node="n1" candidate="v3" digest="c3" epoch=1`,
+    `info: judged node="n1" device="c1" measured="c3" verdict="unknown-epoch" epoch=1`,
     `info: voted node="n1" candidate="v3" digest="c3" canary="c1" epoch=1`,
     `info: promoted node="n1" candidate="v3" digest="c3" epoch=1`,
-    `info: judged node="n1" device="c1" measured="c3" verdict="unknown-epoch" epoch=1`,
     `info: judged node="n1" device="c1" measured="c3" verdict="pass" baseline="v3" epoch=1`,
   ]
 }

@@ -1,0 +1,36 @@
+// The lines that a run prints on standard output.
+import ./firmware { Baseline, Verdict }
+import ./fleet { NodeId, node_name }
+import ./node { Entry, Node, Report }
+import ./script { Staging }
+
+pub fn event(tick: Int, text: Str) { Console.print("{"{tick}".pad_start(5)}  {text}") }
+
+pub fn instruction(tick: Int, verb: Str, staging: Staging, at: NodeId?) {
+  place = if at is some(id) { " at {node_name(id)}" } else { "" }
+  candidate = describe(staging.candidate.baseline)
+  event(tick, "the operator {verb} {candidate} for epoch {staging.epoch}{place}")
+}
+
+pub fn verdict(tick: Int, id: NodeId, report: Report, verdict: Verdict) {
+  subject = "{report.device.name()} ({report.measurement}) in epoch {report.epoch}"
+  event(tick, "{node_name(id)} judged {subject}: {verdict.word}")
+}
+
+// Prints an entry that settles a candidate's fate. The others are only in the log.
+pub fn decision(tick: Int, id: NodeId, entry: Entry) {
+  (:promoted(candidate) | :dropped(candidate)) = entry.fact else return
+  verb = if entry.fact is :promoted(_) { "promoted" } else { "dropped" }
+  event(tick, "{node_name(id)} {verb} {describe(candidate.baseline)} for epoch {entry.epoch}")
+}
+
+pub fn node_state(tick: Int, node: Node, is_up: Bool) {
+  baseline = node.baseline(node.epoch()) else panic("a node has reached its own epoch")
+  state = if is_up { "is in" } else { "is down, in" }
+  event(
+    tick,
+    "{node_name(node.id)} {state} epoch {node.epoch()} with baseline {describe(baseline)}",
+  )
+}
+
+fn describe(baseline: Baseline) -> Text { "{baseline.name} ({baseline.digest})" }
