@@ -7,7 +7,7 @@ import ./collector { Collector }
 import ./fleet { Fleet, NodeId, node_name }
 import ./network { Delay, Envelope, Network, Percent }
 import ./node { Entry, Node, Report }
-import ./script { Action }
+import ./script { Action, Staging }
 import ./transcript
 
 const ticks_between_gossip = 5
@@ -32,6 +32,7 @@ pub type Cluster {
   network: Network,
   audit: Audit,
   machines: List<Machine>,
+  was_withdrawn: Map<Staging, Bool> = Map(),  // For each candidate that the operator has staged.
   now: Int = 0,
   last_change: Int = 0,  // The last tick at which a node learned something.
 }
@@ -51,10 +52,12 @@ pub fn Cluster.perform(edit self, action: Action) {
     match action {
       :stage(staging, at) => {
         transcript.instruction(@now, "stages", staging, at)
+        @was_withdrawn[staging] = false
         @instruct(Entry { epoch: staging.epoch, fact: :staged(staging.candidate) }, at)
       }
       :withdraw(staging, at) => {
         transcript.instruction(@now, "withdraws", staging, at)
+        @was_withdrawn[staging] = true
         @instruct(Entry { epoch: staging.epoch, fact: :withdrawal(staging.candidate) }, at)
       }
       :report(report, at) => @ask(at else @pick_node(), :report(report))
@@ -84,6 +87,10 @@ pub fn Cluster.settle(edit self) {
     @now,
     "settled; the network lost {@network.lost_count} of {@network.sent_count} messages",
   )
+  for staging, was_withdrawn in @was_withdrawn {
+    transcript.fate(@now, @machines[0].node(), staging, was_withdrawn)
+  }
+
   @show()
 }
 

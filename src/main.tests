@@ -39,6 +39,7 @@ test "a whole run, with one node" with scenarios {
         3  n1 judged d1 (b2) in epoch 1: pass
         3  n1 judged d2 (a1) in epoch 1: drift
        10  settled; the network lost 0 of 0 messages
+       10  candidate v2 (b2) for epoch 1: promoted
        10  n1 is in epoch 1 with baseline v2 (b2)
 
     """
@@ -65,6 +66,34 @@ test "a withdrawal that every node is told of beats any later match" (seed: u8) 
     events = events_of("--seed {seed} --crash 10", actions)
     expect events.count(event => event.ends_with("dropped v2 (b2) for epoch 1")) == 3
     expect not events.any(event => event.contains("promoted v2"))
+  })
+}
+
+test "the run ends with what became of each candidate" with scenarios {
+  actions = [
+    "stage late a0 epoch 1",
+    "report c1 a0 epoch 1",
+    "report c2 a0 epoch 1",
+    "report c3 a0 epoch 1",
+    "wait 20",
+    "withdraw late",
+    "stage stale b0 epoch 1",
+    "stage bad c0 epoch 2",
+    "withdraw bad",
+    "stage old d0 epoch 2",
+    "stage new e0 epoch 2",
+    "report c5 e0 epoch 2",
+    "stage early f0 epoch 3",
+  ]
+  with_tool(() => {
+    expect events_of(no_faults, actions).filter(event => event.starts_with("candidate")) == [
+      "candidate late (a0) for epoch 1: promoted, as the withdrawal came too late",
+      "candidate stale (b0) for epoch 1: passed over for late (a0)",
+      "candidate bad (c0) for epoch 2: withdrawn",
+      "candidate old (d0) for epoch 2: replaced by a later candidate",
+      "candidate new (e0) for epoch 2: waiting, with 1 of the 3 votes that it needs",
+      "candidate early (f0) for epoch 3: waiting for epoch 2",
+    ]
   })
 }
 

@@ -45,6 +45,10 @@ pub fn Node.knows(self, entry: Entry) -> Bool {
   @rounds.get(entry.epoch) is some(round) and round.facts.has(entry.fact)
 }
 
+pub fn Node.votes(self, epoch: Epoch, candidate: Candidate) -> Int {
+  if @rounds.get(epoch) is some(round) { round.votes(candidate) } else { 0 }
+}
+
 // Returns none for an epoch that the node hasn't reached.
 pub fn Node.baseline(self, epoch: Epoch) -> Baseline? {
   if epoch == 0 { @fleet.first_baseline } else { @winners.get(epoch - 1)?.baseline }

@@ -33,4 +33,25 @@ pub fn node_state(tick: Int, node: Node, is_up: Bool) {
   )
 }
 
+// Prints what became of a candidate, going by a node that has settled.
+pub fn fate(tick: Int, node: Node, staging: Staging, was_withdrawn: Bool) {
+  Staging { epoch, candidate } = staging
+  winner = node.winners.get(epoch - 1)
+  outcome = if winner == candidate {
+    if was_withdrawn { "promoted, as the withdrawal came too late" } else { "promoted" }
+  } else if was_withdrawn {
+    "withdrawn"
+  } else if winner is some(other) {
+    "passed over for {describe(other.baseline)}"
+  } else if node.knows(Entry { epoch, fact: :dropped(candidate) }) {
+    "replaced by a later candidate"
+  } else if epoch > node.epoch() + 1 {
+    "waiting for epoch {epoch - 1}"
+  } else {
+    "waiting, with {node.votes(epoch, candidate)} of the {node.fleet.quorum} votes that it needs"
+  }
+
+  event(tick, "candidate {describe(candidate.baseline)} for epoch {epoch}: {outcome}")
+}
+
 fn describe(baseline: Baseline) -> Text { "{baseline.name} ({baseline.digest})" }
