@@ -2,25 +2,28 @@
 import cli
 import error
 import io
+import random
 import system
 import ./audit { Violation }
 import ./cluster { Cluster, Faults }
 import ./collector
 import ./fleet { Count, Fleet }
 import ./network { Delay, Percent }
+import ./rollout
 import ./script { InvalidLine, Script }
 
 // Runs a simulated cluster of collectors, which promote firmware baselines by a quorum of canaries.
 data Options {
-  script: cli.FileOrDash,  // the operator's script, or - for standard input
-  seed: u64?,              // replay the run that printed this seed
-  nodes: Count = 3,        // how many collector nodes there are
-  canaries: Count = 5,     // how many canary devices there are
-  quorum: Count?,          // how many canaries have to match, by default just over half
-  loss: Percent = 20,      // the percentage of messages that are lost
-  max_delay: Delay = 8,    // the most ticks that a message takes
-  crash: Percent = 1,      // the percentage chance that a node crashes at each tick
-  log: Bool,               // log each node's events on standard error
+  // the operator's script, or - for standard input; without one, the seed makes one up
+  script: cli.FileOrDash?,
+  seed: u64?,            // replay the run that printed this seed
+  nodes: Count = 3,      // how many collector nodes there are
+  canaries: Count = 5,   // how many canary devices there are
+  quorum: Count?,        // how many canaries have to match, by default just over half
+  loss: Percent = 20,    // the percentage of messages that are lost
+  max_delay: Delay = 8,  // the most ticks that a message takes
+  crash: Percent = 1,    // the percentage chance that a node crashes at each tick
+  log: Bool,             // log each node's events on standard error
 }
   where quorum is not some(count) or count <= canaries < 2 * count,
     "--quorum has to be more than half of the canaries, and at most all of them"
@@ -59,9 +62,15 @@ fn run(options: Options, script: Script, seed: u64) {
   })
 }
 
-fn read_script(options: Options) -> Script {
-  bytes = io.reader_or_stdin(options.script.path()).read_all()
-  script.parse(bytes.utf8_lossy(), options.nodes, options.canaries)
+fn read_script(options: Options, seed: u64) -> Script {
+  text = if options.script is some(file) {
+    io.reader_or_stdin(file.path()).read_all().utf8_lossy()
+  } else {
+    // The cluster uses the seed's streams 0 and 1.
+    rollout.make_script(random.stream(seed, 2), options.nodes, options.canaries)
+  }
+
+  script.parse(text, options.nodes, options.canaries)
 }
 
 fn report_error(exit_code: u8, message: Str) -> u8 {
@@ -71,7 +80,7 @@ fn report_error(exit_code: u8, message: Str) -> u8 {
 fn main() -> u8 {
   options = cli.read<Options>("quorum") catch e { return cli.report(e) }
   seed = options.seed else u64(Random.below(1_000_000_000))
-  script = read_script(options) catch e {
+  script = read_script(options, seed) catch e {
     return match e {
       InvalidLine(line) => report_error(2, "line {line.number}: {line.problem.message}")
       io.Error(reason) => report_error(2, "{reason}")

@@ -1,7 +1,7 @@
 // These tests run the real main on a simulated machine.
 import server/scenarios { CommandResult, main_host, run_command }
 
-const rollout: [u8] = embed "../examples/rollout.txt"
+const example: [u8] = embed "../examples/rollout.txt"
 
 const no_faults = "--seed 1 --loss 0 --max-delay 1 --crash 0"
 
@@ -99,10 +99,10 @@ test "the run ends with what became of each candidate" with scenarios {
 
 test "the first line's options replay a run, and its log" with scenarios {
   with_tool(() => {
-    first = run_command("- --log --nodes 4 --loss 40 --crash 3", input: rollout)
+    first = run_command("- --log --nodes 4 --loss 40 --crash 3", input: example)
     expect first.exit_code == 0 and first.stderr.contains(`info: promoted node="n4"`)
     options = first.stdout.lines()[0].trim_prefix("to replay: ")
-    expect run_command("- --log {options}", input: rollout) == first
+    expect run_command("- --log {options}", input: example) == first
   })
 }
 
@@ -110,11 +110,11 @@ test "a mistake in the options or the script exits with 2, before anything runs"
   with_tool(() => {
     stderr = "quorum: --quorum has to be more than half of the canaries, and at most all of them (see --help)\n"
     for options in ["--quorum 2", "--quorum 6", "--canaries 6 --quorum 3"] {
-      expect run_command("- {options}", input: rollout) == CommandResult { exit_code: 2, stderr }
+      expect run_command("- {options}", input: example) == CommandResult { exit_code: 2, stderr }
     }
 
-    expect run_command("- --nodes 0", input: rollout).exit_code == 2
-    expect run_command("- --nodes 2", input: rollout) == CommandResult {
+    expect run_command("- --nodes 0", input: example).exit_code == 2
+    expect run_command("- --nodes 2", input: example) == CommandResult {
       exit_code: 2,
       stderr: "quorum: line 11: the fleet has no such node (see --nodes)\n",
     }
@@ -127,7 +127,63 @@ test "a mistake in the options or the script exits with 2, before anything runs"
 test "a full disk stops the run with 3" with scenarios {
   with_tool(() => {
     main_host().edit_disk(disk => { disk.free_bytes = 0 })
-    result = run_command("-", input: rollout)
+    result = run_command("-", input: example)
     expect result.exit_code == 3 and not result.stdout.contains("judged")
+  })
+}
+
+type FewNodes = Int where 1 <= it <= 5
+type FewCanaries = Int where 1 <= it <= 7
+type ShortDelay = Int where 1 <= it <= 30
+
+// Reads the transcript as a user would, without trusting the program's own audit.
+test "a made-up rollout keeps the rules, whatever the fleet and its faults" (
+  seed: u64,
+  nodes: FewNodes,
+  canaries: FewCanaries,
+  is_unanimous: Bool,
+  loss: Percent,
+  max_delay: ShortDelay,
+  crash: Percent,
+) with scenarios {
+  set_time_limit(120s)
+  quorum = if is_unanimous { canaries } else { canaries / 2 + 1 }
+  sizes = "--nodes {nodes} --canaries {canaries} --quorum {quorum}"
+  with_tool(() => {
+    result =
+      run_command("--seed {seed} {sizes} --loss {loss} --max-delay {max_delay} --crash {crash}")
+    expect result.exit_code == 0 and result.stderr == ""
+
+    var matches = Set<(Text, Text, Text)>(), digests = Map<Text, Text>()
+    var final_states = List<Text>(), verdict_count = 0
+    for line in result.stdout.lines() {
+      match line.words().list() {
+        [_, _, "judged", device, digest, "in", "epoch", epoch, _] => {
+          verdict_count += 1
+          if device.starts_with("c") { matches.add((epoch.trim_suffix(":"), digest, device)) }
+        }
+        [_, _, "promoted", _, digest, "for", "epoch", epoch] => {
+          expect digests.get_or_insert(epoch, digest) == digest
+          expect matches.count(seen => seen.0 == epoch and seen.1 == digest) >= quorum
+        }
+        [_, _, "is", "in", "epoch", epoch, "with", "baseline", _, digest] => {
+          final_states.push("{epoch} {digest}")
+        }
+        else => {}
+      }
+    }
+
+    expect final_states.size == nodes and final_states.all(state => state == final_states[0])
+    script = rollout.make_script(random.stream(seed, 2), nodes, canaries)
+    expect verdict_count == script.count("report")
+  })
+}
+
+test "a seed alone replays a made-up rollout" with scenarios {
+  with_tool(() => {
+    first = run_command("--seed 7 --log")
+    expect first.exit_code == 0 and first.stdout.contains("promoted")
+    expect run_command("--seed 7 --log") == first
+    expect run_command("--seed 8").stdout.lines()[1..] != first.stdout.lines()[1..]
   })
 }
