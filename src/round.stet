@@ -26,12 +26,55 @@ pub type Round {
   pub readonly node: NodeId,
   pub readonly facts: Set<Fact>,
 }
+  // The node only votes for a canary that matched, and never both votes and refuses for it.
+  claim every canary: Canary, candidate: Candidate {
+    if @fleet.home(canary) == @node and @facts.has(:vote(canary, candidate)) {
+      @facts.has(:measured(canary, candidate.baseline.digest))
+        and not @facts.has(:refusal(canary, candidate))
+    }
+  }
 
-pub fn Round.new(fleet: Fleet, node: NodeId) -> Round { Round { fleet, node, facts: Set() } }
+  // It never leaves a canary with votes for two candidates that may still win.
+  claim every canary: Canary, a: Candidate, b: Candidate {
+    if @fleet.home(canary) == @node
+        and @facts.has(:vote(canary, a))
+        and @facts.has(:vote(canary, b)) {
+      a == b or @facts.has(:dropped(a)) or @facts.has(:dropped(b))
+    }
+  }
+
+  // It has seen the ballots for each outcome.
+  claim every candidate: Candidate {
+    if @facts.has(:promoted(candidate)) { vote_count(@fleet, @facts, candidate) >= @fleet.quorum }
+  }
+  claim every candidate: Candidate {
+    if @facts.has(:dropped(candidate)) {
+      refusal_count(@fleet, @facts, candidate) > @fleet.canaries - @fleet.quorum
+    }
+  }
+
+pub spec fn vote_count(fleet: Fleet, facts: Set<Fact>, candidate: Candidate) -> Int {
+  range_list(0, fleet.canaries).count(canary => facts.has(:vote(canary, candidate)))
+}
+
+pub spec fn refusal_count(fleet: Fleet, facts: Set<Fact>, candidate: Candidate) -> Int {
+  range_list(0, fleet.canaries).count(canary => facts.has(:refusal(canary, candidate)))
+}
+
+pub fn Round.new(fleet: Fleet, node: NodeId) -> Round {
+  claim result.fleet == fleet and result.node == node and result.facts.is_empty()
+
+  Round { fleet, node, facts: Set() }
+}
 
 // Adds a fact that's new and allowed, and returns whether it did. Nothing else changes a Round, so
 // the same rules hold for the node's own decisions, its peers' messages and its disk.
 pub fn Round.record(edit self, fact: Fact) -> Bool {
+  claim @fleet == old @fleet and @node == old @node
+  claim every other: Fact {
+    @facts.has(other) == ((old @facts).has(other) or (result and other == fact))
+  }
+
   if @facts.has(fact) or not @allows(fact) { return false }
   @facts.add(fact)
   true
@@ -64,8 +107,12 @@ fn Round.has_live_vote(self, canary: Canary) -> Bool {
 }
 
 pub fn Round.votes(self, candidate: Candidate) -> Int {
+  claim result == vote_count(@fleet, @facts, candidate)
+
   var count = 0
   for canary in 0..@fleet.canaries {
+    invariant count == range_list(0, canary).count(c => @facts.has(:vote(c, candidate)))
+
     if @facts.has(:vote(canary, candidate)) { count += 1 }
   }
 
@@ -73,8 +120,12 @@ pub fn Round.votes(self, candidate: Candidate) -> Int {
 }
 
 fn Round.refusals(self, candidate: Candidate) -> Int {
+  claim result == refusal_count(@fleet, @facts, candidate)
+
   var count = 0
   for canary in 0..@fleet.canaries {
+    invariant count == range_list(0, canary).count(c => @facts.has(:refusal(c, candidate)))
+
     if @facts.has(:refusal(canary, candidate)) { count += 1 }
   }
 
