@@ -1,7 +1,7 @@
 // The rules that each collector node follows, with no disk, network or clock.
 import ./firmware { Baseline, Digest, Verdict }
 import ./fleet { Canary, Epoch, Fleet, NodeId, canary_name }
-import ./round { Candidate, Fact, Round }
+import ./round { Candidate, Fact, Round, is_decided_by }
 
 // A fact from the election for `epoch`.
 pub data Entry { epoch: Epoch, fact: Fact }
@@ -24,13 +24,50 @@ pub type Node {
   pub readonly id: NodeId,
   pub readonly journal: List<Entry> = [],  // All that the node knows, in the order it learned it.
   pub readonly winners: List<Candidate> = [],  // Those of epoch 1, epoch 2 and so on.
-  rounds: Map<Epoch, Round> = Map(),
+  pub readonly rounds: Map<Epoch, Round> = Map(),
+}
+  claim every _, round in @rounds { round.fleet == @fleet and round.node == @id }
+  claim every entry: Entry {
+    @journal.has(entry) == holds(@rounds, entry.epoch, entry.fact)
+  }
+
+  // The winners are exactly the promotions that it knows of.
+  claim every at, winner in @winners { holds(@rounds, at + 1, :promoted(winner)) }
+  claim every epoch: Epoch, candidate: Candidate {
+    if holds(@rounds, epoch, :promoted(candidate)) {
+      1 <= epoch <= @winners.size and @winners[epoch - 1] == candidate
+    }
+  }
+
+pub spec fn holds(rounds: Map<Epoch, Round>, epoch: Epoch, fact: Fact) -> Bool {
+  rounds.get(epoch) is some(round) and round.facts.has(fact)
 }
 
-pub fn Node.new(fleet: Fleet, id: NodeId) -> Node { Node { fleet, id } }
+// The node has forgotten nothing, and has made nothing up: what's new was heard, or was its to
+// decide.
+pub spec fn Node.grew_from(self, before: Node, heard: [Entry]) -> Bool {
+  @fleet == before.fleet
+    and @id == before.id
+    and every entry in before.journal { @journal.has(entry) }
+    and every entry in @journal {
+      before.journal.has(entry) or heard.has(entry) or is_decided_by(@fleet, @id, entry.fact)
+    }
+}
+
+pub fn Node.new(fleet: Fleet, id: NodeId) -> Node {
+  claim result.fleet == fleet and result.id == id and result.journal.is_empty()
+
+  Node { fleet, id }
+}
 
 // Rebuilds a node from its journal. Returns none for a journal that the rules don't allow.
 pub fn Node.restore(fleet: Fleet, id: NodeId, journal: [Entry]) -> Node? {
+  claim if result is some(node) {
+    node.fleet == fleet
+      and node.id == id
+      and every entry: Entry { node.journal.has(entry) == journal.has(entry) }
+  }
+
   var node = Node.new(fleet, id)
   for entry in journal {
     if not node.knows(entry) and not node.record(entry) { return none }
@@ -55,12 +92,24 @@ pub fn Node.baseline(self, epoch: Epoch) -> Baseline? {
 }
 
 pub fn Node.judge(self, report: Report) -> Verdict {
+  claim (result is :unknown_epoch) == (report.epoch > @epoch())
+  claim (result is :pass)
+    == (@baseline(report.epoch) is some(baseline) and baseline.digest == report.measurement)
+
   baseline = @baseline(report.epoch) else return :unknown_epoch
   firmware.compare(report.measurement, baseline)
 }
 
 // Judges a report. If it's a canary's, it also counts toward the epoch that it's tagged with.
 pub fn Node.take_report(edit self, report: Report) -> Verdict {
+  claim result == (old self).judge(report)
+  claim match report.device {
+    :canary(canary) => @grew_from(old self, [
+      Entry { epoch: report.epoch, fact: :measured(canary, report.measurement) },
+    ])
+    :ordinary(_) => identical(self, old self)
+  }
+
   verdict = @judge(report)
   if report.device is :canary(canary) {
     @learn([Entry { epoch: report.epoch, fact: :measured(canary, report.measurement) }])
@@ -71,6 +120,8 @@ pub fn Node.take_report(edit self, report: Report) -> Verdict {
 
 // Records what's new, and then casts the ballots and makes the promotions that follow from it.
 pub fn Node.learn(edit self, entries: [Entry]) {
+  claim @grew_from(old self, entries)
+
   var changed = Set<Epoch>()
   for entry in entries {
     if @record(entry) { changed.add(entry.epoch) }
@@ -88,6 +139,8 @@ pub fn Node.learn(edit self, entries: [Entry]) {
 
 // Returns whether it recorded anything, which may allow more.
 fn Node.decide(edit self, epoch: Epoch) -> Bool {
+  claim @grew_from(old self, [])
+
   round = @rounds.get(epoch) else return false
   proposals = round.proposals(is_next_epoch: epoch == @epoch() + 1)
   var has_changed = false
@@ -101,6 +154,9 @@ fn Node.decide(edit self, epoch: Epoch) -> Bool {
 // Adds an entry that's new and allowed, and returns whether it did. The elections of the epochs
 // that the node has reached are closed, and it reaches them in order.
 fn Node.record(edit self, entry: Entry) -> Bool {
+  claim @fleet == old @fleet and @id == old @id
+  claim @journal == if result { old @journal + [entry] } else { old @journal }
+
   if entry.epoch <= @epoch() { return false }
   if entry.fact is :promoted(_) and entry.epoch != @epoch() + 1 { return false }
 
@@ -114,6 +170,8 @@ fn Node.record(edit self, entry: Entry) -> Bool {
 // All that the node knows of the open elections. It's sent again and again, so nothing has to be
 // acknowledged, and a restart has no conversation to resume.
 pub fn Node.gossip(self) -> Message {
+  claim every entry in result.entries { @journal.has(entry) }
+
   var entries = List<Entry>()
   for epoch, round in @rounds {
     if epoch <= @epoch() { continue }
@@ -125,11 +183,18 @@ pub fn Node.gossip(self) -> Message {
 
 // Learns from a peer's message. If the peer is behind, returns the promotion notices that it lacks.
 pub fn Node.receive(edit self, message: Message) -> Message? {
+  claim @grew_from(old self, message.entries)
+  claim if result is some(notices) {
+    every entry in notices.entries { @journal.has(entry) }
+  }
+
   @learn(message.entries)
   if message.reached < @epoch() { @notices_after(message.reached) } else { none }
 }
 
 fn Node.notices_after(self, reached: Epoch) -> Message {
+  claim every entry in result.entries { @journal.has(entry) }
+
   var entries = List<Entry>()
   for at in reached..@epoch() {
     epoch = at + 1

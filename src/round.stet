@@ -61,6 +61,15 @@ pub spec fn refusal_count(fleet: Fleet, facts: Set<Fact>, candidate: Candidate) 
   range_list(0, fleet.canaries).count(canary => facts.has(:refusal(canary, candidate)))
 }
 
+// Whether a node may come up with this fact by itself, without hearing it from anyone.
+pub spec fn is_decided_by(fleet: Fleet, node: NodeId, fact: Fact) -> Bool {
+  match fact {
+    :vote(canary, _) | :refusal(canary, _) => fleet.home(canary) == node
+    :dropped(_) | :promoted(_) => true
+    :staged(_) | :withdrawal(_) | :measured(_, _) => false
+  }
+}
+
 pub fn Round.new(fleet: Fleet, node: NodeId) -> Round {
   claim result.fleet == fleet and result.node == node and result.facts.is_empty()
 
@@ -135,13 +144,16 @@ fn Round.refusals(self, candidate: Candidate) -> Int {
 // What the node would like to record next. `record` turns down whatever isn't allowed yet, so a
 // mistake here could stall an election, but couldn't give it two winners.
 pub fn Round.proposals(self, is_next_epoch: Bool) -> List<Fact> {
+  claim every fact in result { is_decided_by(@fleet, @node, fact) }
+
   staged = @facts.filter_map(fact => if fact is :staged(candidate) { candidate } else { none })
   newest = staged.max_by(candidate => candidate.serial) else return []
   var proposals = List<Fact>()
   for candidate in staged {
     if @facts.has(:dropped(candidate)) { continue }
     is_wanted = candidate == newest and not @facts.has(:withdrawal(candidate))
-    for canary in @node..@fleet.canaries by @fleet.nodes {
+    for canary in 0..@fleet.canaries {
+      if not @is_home_of(canary) { continue }
       if not is_wanted {
         proposals.push(:refusal(canary, candidate))
       } else if is_next_epoch {
@@ -158,6 +170,8 @@ pub fn Round.proposals(self, is_next_epoch: Bool) -> List<Fact> {
 
 // A promotion with the votes for it, which is all that another node needs to promote it too.
 pub fn Round.notice(self, winner: Candidate) -> List<Fact> {
+  claim every fact in result { @facts.has(fact) }
+
   @facts.keys()
     .filter(fact => fact is :vote(_, candidate) | :promoted(candidate) and candidate == winner)
 }
