@@ -1,0 +1,207 @@
+// Everything that could happen to a fleet of real Nodes, for the proofs at the end of this file and
+// for tests. The command doesn't use it. Its methods may be called in any order, and a message that
+// was ever sent may reach any node, at any time, any number of times, or never.
+import ./firmware { Baseline }
+import ./fleet { Canary, Epoch, Fleet, NodeId }
+import ./node { Entry, Message, Node, Report, holds }
+import ./round { Candidate }
+
+pub type World {
+  pub readonly fleet: Fleet,
+  pub readonly nodes: List<Node>,
+  pub readonly past: List<Node>,  // Every state that any node has been in, up to now.
+  pub readonly sent: List<Message> = [],
+  pub readonly reports: List<Report> = [],
+}
+  claim @nodes.size == @fleet.nodes
+  claim every id, node in @nodes { node.id == id and @past.has(node) }
+  claim every node in @nodes {
+    node.fleet == @fleet and are_genuine(node.journal, @fleet, @nodes, @reports)
+  }
+  claim every node in @past {
+    node.fleet == @fleet and are_genuine(node.journal, @fleet, @nodes, @reports)
+  }
+  claim every message in @sent { are_genuine(message.entries, @fleet, @nodes, @reports) }
+
+// Each ballot is still remembered by the canary's home, and each measurement was really reported.
+spec fn are_genuine(entries: [Entry], fleet: Fleet, nodes: [Node], reports: [Report]) -> Bool {
+  every entry in entries {
+    match entry.fact {
+      :vote(canary, _) | :refusal(canary, _) =>
+        nodes.get(fleet.home(canary)) is some(home) and home.journal.has(entry)
+      :measured(canary, measurement) =>
+        reports.has(Report { device: :canary(canary), epoch: entry.epoch, measurement })
+      else => true
+    }
+  }
+}
+
+pub fn World.new(fleet: Fleet) -> World {
+  nodes = List.filled_by(fleet.nodes, id => Node.new(fleet, id))
+  World { fleet, past: nodes, nodes }
+}
+
+pub fn World.stage(edit self, id: NodeId, epoch: Epoch, candidate: Candidate) {
+  @nodes[id].learn([Entry { epoch, fact: :staged(candidate) }])
+  @past.push(@nodes[id])
+}
+
+pub fn World.withdraw(edit self, id: NodeId, epoch: Epoch, candidate: Candidate) {
+  @nodes[id].learn([Entry { epoch, fact: :withdrawal(candidate) }])
+  @past.push(@nodes[id])
+}
+
+pub fn World.report(edit self, id: NodeId, report: Report) {
+  @reports.push(report)
+  _ = @nodes[id].take_report(report)
+  @past.push(@nodes[id])
+}
+
+pub fn World.gossip(edit self, id: NodeId) { @sent.push(@nodes[id].gossip()) }
+
+pub fn World.deliver(edit self, id: NodeId, message_index: Size) {
+  if @nodes[id].receive(@sent[message_index]) is some(notices) { @sent.push(notices) }
+  @past.push(@nodes[id])
+}
+
+// A crash keeps only the journal. A step that it cuts short is one that never happened, since a
+// Collector says nothing until the step is on its disk.
+pub fn World.crash_and_restart(edit self, id: NodeId) {
+  @nodes[id] =
+    Node.restore(@fleet, id, @nodes[id].journal) else panic("a node's own journal restores")
+  @past.push(@nodes[id])
+}
+
+// No two nodes, at any two moments, have different baselines for one epoch, or judge it
+// differently.
+pub proof fn one_baseline_for_each_epoch(world: World, a: Node, b: Node, report: Report) {
+  require world.past.has(a), world.past.has(b), report.epoch <= a.epoch(), report.epoch <= b.epoch()
+  claim a.baseline(report.epoch) is not none
+    and a.baseline(report.epoch) == b.baseline(report.epoch)
+  claim a.judge(report) == b.judge(report)
+
+  if report.epoch > 0 {
+    one_winner(world, a, b, report.epoch, a.winners[report.epoch - 1], b.winners[report.epoch - 1])
+  }
+}
+
+// Each baseline after the first was reported for its epoch by more than half of the canaries, and
+// by at least the quorum.
+pub proof fn a_quorum_matched(world: World, node: Node, epoch: Epoch, baseline: Baseline) {
+  require world.past.has(node), epoch > 0, node.baseline(epoch) == baseline
+  claim match_count(world, epoch, baseline) >= world.fleet.quorum
+  claim 2 * match_count(world, epoch, baseline) > world.fleet.canaries
+
+  winner = node.winners[epoch - 1]
+  facts = node.rounds[epoch].facts
+  prove every canary in 0..world.fleet.canaries {
+    if facts.has(:vote(canary, winner)) { has_matched(world, canary, epoch, baseline) }
+  } by {
+    voter_matched(world, node, epoch, canary, winner)
+  }
+}
+
+proof fn voter_matched(
+  world: World,
+  node: Node,
+  epoch: Epoch,
+  canary: Canary,
+  candidate: Candidate,
+) {
+  require world.past.has(node), holds(node.rounds, epoch, :vote(canary, candidate))
+  claim has_matched(world, canary, epoch, candidate.baseline)
+
+  known_at_home(world, node, epoch, canary, candidate)
+  home = world.nodes[world.fleet.home(canary)]
+  prove holds(home.rounds, epoch, :measured(canary, candidate.baseline.digest))
+  prove home.journal.has(Entry { epoch, fact: :measured(canary, candidate.baseline.digest) })
+}
+
+spec fn match_count(world: World, epoch: Epoch, baseline: Baseline) -> Int {
+  range_list(0, world.fleet.canaries).count(canary => has_matched(world, canary, epoch, baseline))
+}
+
+spec fn has_matched(world: World, canary: Canary, epoch: Epoch, baseline: Baseline) -> Bool {
+  world.reports.has(Report { device: :canary(canary), epoch, measurement: baseline.digest })
+}
+
+// A candidate that any node has dropped is never promoted, before or after, by any node.
+pub proof fn dropped_is_final(world: World, a: Node, b: Node, epoch: Epoch, candidate: Candidate) {
+  require world.past.has(a), world.past.has(b)
+  claim not (holds(a.rounds, epoch, :dropped(candidate))
+    and holds(b.rounds, epoch, :promoted(candidate)))
+
+  // The refusals and the votes would share a canary, whose home would have cast both.
+  if holds(a.rounds, epoch, :dropped(candidate)) and holds(b.rounds, epoch, :promoted(candidate)) {
+    refusals = a.rounds[epoch].facts
+    votes = b.rounds[epoch].facts
+    counts_overlap(
+      range_list(0, world.fleet.canaries),
+      canary => refusals.has(:refusal(canary, candidate)),
+      canary => votes.has(:vote(canary, candidate)),
+    )
+    prove every canary in 0..world.fleet.canaries {
+      not (refusals.has(:refusal(canary, candidate)) and votes.has(:vote(canary, candidate)))
+    } by {
+      known_at_home(world, a, epoch, canary, candidate)
+      known_at_home(world, b, epoch, canary, candidate)
+    }
+  }
+}
+
+proof fn one_winner(
+  world: World,
+  a: Node,
+  b: Node,
+  epoch: Epoch,
+  first: Candidate,
+  second: Candidate,
+) {
+  require world.past.has(a), holds(a.rounds, epoch, :promoted(first))
+  require world.past.has(b), holds(b.rounds, epoch, :promoted(second))
+  claim first == second
+
+  // The two quorums share a canary. Its home only voted for both if it had seen one of them
+  // dropped.
+  first_votes = a.rounds[epoch].facts
+  second_votes = b.rounds[epoch].facts
+  counts_overlap(
+    range_list(0, world.fleet.canaries),
+    canary => first_votes.has(:vote(canary, first)),
+    canary => second_votes.has(:vote(canary, second)),
+  )
+  prove every canary in 0..world.fleet.canaries {
+    if first_votes.has(:vote(canary, first)) and second_votes.has(:vote(canary, second)) {
+      first == second
+    }
+  } by {
+    known_at_home(world, a, epoch, canary, first)
+    known_at_home(world, b, epoch, canary, second)
+    dropped_is_final(world, world.nodes[world.fleet.home(canary)], a, epoch, first)
+    dropped_is_final(world, world.nodes[world.fleet.home(canary)], b, epoch, second)
+  }
+}
+
+proof fn known_at_home(
+  world: World,
+  node: Node,
+  epoch: Epoch,
+  canary: Canary,
+  candidate: Candidate,
+) {
+  require world.past.has(node)
+
+  spec home = world.nodes[world.fleet.home(canary)]
+  claim if holds(node.rounds, epoch, :vote(canary, candidate)) {
+    holds(home.rounds, epoch, :vote(canary, candidate))
+  }
+
+  claim if holds(node.rounds, epoch, :refusal(canary, candidate)) {
+    holds(home.rounds, epoch, :refusal(canary, candidate))
+  }
+
+  prove node.journal.has(Entry { epoch, fact: :vote(canary, candidate) })
+    == holds(node.rounds, epoch, :vote(canary, candidate))
+  prove node.journal.has(Entry { epoch, fact: :refusal(canary, candidate) })
+    == holds(node.rounds, epoch, :refusal(canary, candidate))
+}
