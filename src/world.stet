@@ -111,10 +111,8 @@ proof fn voter_matched(
   require world.past.has(node), holds(node.rounds, epoch, :vote(canary, candidate))
   claim has_matched(world, canary, epoch, candidate.baseline)
 
-  known_at_home(world, node, epoch, canary, candidate)
   home = world.nodes[world.fleet.home(canary)]
   prove holds(home.rounds, epoch, :measured(canary, candidate.baseline.digest))
-  prove home.journal.has(Entry { epoch, fact: :measured(canary, candidate.baseline.digest) })
 }
 
 spec fn match_count(world: World, epoch: Epoch, baseline: Baseline) -> Int {
@@ -161,15 +159,17 @@ proof fn one_winner(
   require world.past.has(b), holds(b.rounds, epoch, :promoted(second))
   claim first == second
 
-  // The two quorums share a canary. Its home only voted for both if it had seen one of them
-  // dropped.
   first_votes = a.rounds[epoch].facts
   second_votes = b.rounds[epoch].facts
+
+  // The two quorums share a canary.
   counts_overlap(
     range_list(0, world.fleet.canaries),
     canary => first_votes.has(:vote(canary, first)),
     canary => second_votes.has(:vote(canary, second)),
   )
+
+  // Its home only voted for both if it had seen one of them dropped, and that one can't have won.
   prove every canary in 0..world.fleet.canaries {
     if first_votes.has(:vote(canary, first)) and second_votes.has(:vote(canary, second)) {
       first == second
@@ -199,9 +199,4 @@ proof fn known_at_home(
   claim if holds(node.rounds, epoch, :refusal(canary, candidate)) {
     holds(home.rounds, epoch, :refusal(canary, candidate))
   }
-
-  prove node.journal.has(Entry { epoch, fact: :vote(canary, candidate) })
-    == holds(node.rounds, epoch, :vote(canary, candidate))
-  prove node.journal.has(Entry { epoch, fact: :refusal(canary, candidate) })
-    == holds(node.rounds, epoch, :refusal(canary, candidate))
 }
