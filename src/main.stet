@@ -51,7 +51,7 @@ fn run(options: Options, script: Script, seed: u64) {
 
   sizes = "--nodes {fleet.nodes} --canaries {fleet.canaries} --quorum {fleet.quorum}"
   rates = "--loss {faults.loss} --max-delay {faults.max_delay} --crash {faults.crash}"
-  Console.print("to replay: --seed {seed} {sizes} {rates}")
+  io.write_stdout("to replay: --seed {seed} {sizes} {rates}\n")
 
   io.with_temp_folder(folder => {
     with Log = RunLog { is_on: options.log } {
@@ -92,6 +92,7 @@ fn main() -> u8 {
       Violation(rule) => report_error(1, "seed {seed} broke a rule: {rule.message}")
       collector.DiskProblem(problem) => report_error(3, "a node can't start: {problem.message}")
       error.Error(reason) => report_error(3, "a node's log failed: {reason}")
+      io.Error { reason: :closed, .. } => 141  // As SIGPIPE would.
       io.Error(reason) => report_error(3, "{reason}")
     }
   }

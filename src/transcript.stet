@@ -1,10 +1,13 @@
 // The lines that a run prints on standard output.
+import io
 import ./firmware { Baseline, Verdict }
 import ./fleet { NodeId, node_name }
 import ./node { Entry, Node, Report }
 import ./script { Staging }
 
-pub fn event(tick: Int, text: Str) { Console.print("{"{tick}".pad_start(5)}  {text}") }
+// A closed pipe makes this fail, where a print would end the program and leave the nodes' logs
+// behind.
+pub fn event(tick: Int, text: Str) { io.write_stdout("{"{tick}".pad_start(5)}  {text}\n") }
 
 pub fn instruction(tick: Int, verb: Str, staging: Staging, at: NodeId?) {
   place = if at is some(id) { " at {node_name(id)}" } else { "" }
