@@ -62,9 +62,11 @@ fn run(options: Options, script: Script, seed: u64) {
   })
 }
 
+type NotUtf8 {}
+
 fn read_script(options: Options, seed: u64) -> Script {
   text = if options.script is some(file) {
-    io.reader_or_stdin(file.path()).read_all().utf8_lossy()
+    io.reader_or_stdin(file.path()).read_all().into_text() else fail NotUtf8 {}
   } else {
     // The cluster uses the seed's streams 0 and 1.
     rollout.make_script(random.stream(seed, 2), options.nodes, options.canaries)
@@ -83,6 +85,7 @@ fn main() -> u8 {
   script = read_script(options, seed) catch e {
     return match e {
       InvalidLine(line) => report_error(2, "line {line.number}: {line.problem.message}")
+      NotUtf8(_) => report_error(2, "the script isn't UTF-8")
       io.Error(reason) => report_error(2, "{reason}")
     }
   }

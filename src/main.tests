@@ -119,6 +119,8 @@ test "a mistake in the options or the script exits with 2, before anything runs"
       stderr: "quorum: line 11: the fleet has no such node (see --nodes)\n",
     }
 
+    expect run_command("-", input: concat([example, [0xff]]))
+      == CommandResult { exit_code: 2, stderr: "quorum: the script isn't UTF-8\n" }
     expect run_command("missing")
       == CommandResult { exit_code: 2, stderr: "quorum: \"missing\": no such file or folder\n" }
   })
