@@ -24,3 +24,17 @@
 6. Once the faults stop, every node reaches the same epoch, and a candidate that a quorum matched is
    promoted, unless it was withdrawn or replaced.
 7. The same seed, options and script always give the same run.
+
+## Other rules
+- Canaries are dealt to their home nodes in turn: c1 to n1, c2 to n2 and so on. A canary may report to
+  any node, but gets no ballot while its home is down, so an election can wait for that node.
+- A canary's own report is judged before it's counted, so the ones that promote a candidate are
+  unknown-epoch. Each report is judged once.
+- Epochs are promoted in order. A candidate for a later epoch waits, and one for an epoch that's
+  already decided is passed over.
+- Withdrawing a candidate doesn't bring back the one that it replaced.
+- Only messages between nodes are lost. An instruction or a report waits for a node that's down.
+- A node that crashes by chance restarts within 30 ticks.
+- Each run starts a new fleet. The nodes' logs are in a temporary folder, which is removed when the
+  run ends, unless a signal kills it. Each node keeps files open, so the system's limit on those also
+  limits `--nodes`.
