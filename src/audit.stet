@@ -22,6 +22,14 @@ pub type Audit {
   was_promoted: Map<(Epoch, Candidate), Bool> = Map(),  // False for one that was dropped.
 }
 
+// Whether any of the checks below has failed, for callers to claim that they pass it on.
+pub spec fn has_objected() -> Bool {
+  Audit.check_verdict failed _
+    or Audit.check_entry failed _
+    or check_restart failed _
+    or Audit.check_settled failed _
+}
+
 pub fn Audit.new(fleet: Fleet) -> Audit {
   Audit { quorum: fleet.quorum, baselines: Map.of_pairs([(Epoch(0), fleet.first_baseline)]) }
 }

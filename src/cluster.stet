@@ -2,7 +2,7 @@
 // comes from the seed, so a run can be replayed.
 import logging
 import random
-import ./audit { Audit }
+import ./audit { Audit, Violation }
 import ./collector { Collector }
 import ./fleet { Fleet, NodeId, node_name }
 import ./network { Delay, Envelope, Network, Percent }
@@ -48,6 +48,8 @@ pub fn Cluster.start(folder: Path, fleet: Fleet, faults: Faults, seed: u64) -> C
 }
 
 pub fn Cluster.perform(edit self, action: Action) {
+  claim if audit.has_objected() { fails Violation(_) }
+
   with Log = @log_fields() {
     match action {
       :stage(staging, at) => {
@@ -72,6 +74,9 @@ pub fn Cluster.perform(edit self, action: Action) {
 // Stops the faults, restarts every node, and runs until the nodes have nothing new to tell each
 // other.
 pub fn Cluster.settle(edit self) {
+  claim if audit.has_objected() { fails Violation(_) }
+  claim if succeeds { Audit.check_settled.calls.size == @machines.size }
+
   transcript.event(@now, "the script ends, and the faults stop")
   @network.heal()
   @faults.crash = 0
@@ -102,6 +107,8 @@ fn Machine.node(self) -> read Node {
 }
 
 fn Cluster.instruct(edit self, entry: Entry, at: NodeId?) {
+  claim if audit.has_objected() { fails Violation(_) }
+
   for id in 0..@machines.size {
     if at is none or at == id { @ask(id, :instruction(entry)) }
   }
@@ -118,6 +125,11 @@ fn Cluster.pick_node(edit self) -> NodeId {
 }
 
 fn Cluster.ask(edit self, id: NodeId, take request: Request) {
+  claim if audit.has_objected() { fails Violation(_) }
+  claim if succeeds {
+    Audit.check_verdict.calls.size == Collector.take_report.calls.size
+  }
+
   known_count = @machines[id].node().journal.size
   match edit @machines[id] {
     :down(outage) => outage.waiting.push(request)
@@ -136,6 +148,8 @@ fn Cluster.ask(edit self, id: NodeId, take request: Request) {
 }
 
 fn Cluster.tick(edit self) {
+  claim if audit.has_objected() { fails Violation(_) }
+
   @now += 1
   with Log = @log_fields() {
     for id in 0..@machines.size { @crash_or_restart_at_random(id) }
@@ -171,6 +185,11 @@ fn Cluster.deliver(edit self, envelope: Envelope) {
 
 // Prints and audits what a node has learned since its journal had `known_count` entries.
 fn Cluster.review(edit self, id: NodeId, known_count: Size) {
+  claim if audit.has_objected() { fails Violation(_) }
+  claim if succeeds {
+    Audit.check_entry.calls.size == (old @machines)[id].node().journal.size - known_count
+  }
+
   node = @machines[id].node()
   for entry in node.journal[known_count..] {
     @last_change = @now
@@ -201,6 +220,9 @@ fn Cluster.crash(edit self, id: NodeId, ends_at: Int?) {
 }
 
 fn Cluster.restart(edit self, id: NodeId) {
+  claim if audit.has_objected() { fails Violation(_) }
+  claim if succeeds { audit.check_restart.calls.size == Collector.open.calls.size }
+
   :down(outage) = @machines[id] else return
   waiting = outage.waiting
   collector = Collector.open(@folder, @fleet, id)

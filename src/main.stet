@@ -44,6 +44,9 @@ RunLog is Log {
 }
 
 fn run(options: Options, script: Script, seed: u64) {
+  claim if succeeds { Cluster.settle returned _ }
+  claim if audit.has_objected() { fails Violation(_) }
+
   quorum = options.quorum else fleet.majority(options.canaries)
   first_baseline = script.first_baseline
   fleet = Fleet { nodes: options.nodes, canaries: options.canaries, quorum, first_baseline }
@@ -80,6 +83,9 @@ fn report_error(exit_code: u8, message: Str) -> u8 {
 }
 
 fn main() -> u8 {
+  // Whatever the audit objects to ends the command with 1.
+  claim if audit.has_objected() { result == 1 }
+
   options = cli.read<Options>("quorum") catch e { return cli.report(e) }
   seed = options.seed else u64(Random.below(1_000_000_000))
   script = read_script(options, seed) catch e {

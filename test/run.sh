@@ -31,6 +31,21 @@ for seed in 1 2 3 4 5; do
   diff err replayed.err
 done
 
+# A node's log vanishes while it's down. The run can't get to the restart any sooner, since it
+# prints far more than a pipe holds on the way there.
+{
+  printf 'baseline v1 a1\nstage v2 b2 epoch 1\ncrash n1\n'
+  seq 20000 | sed 's/.*/show/'
+  echo 'restart n1'
+} > forgetful.txt
+{ "$PROGRAM" forgetful.txt --seed 1 2> err || echo "exit code $?" >> err; } | {
+  grep -q 'n1 crashed'
+  rm disks/*/n1.*
+  cat > out
+}
+expect_text err 'quorum: seed 1 broke a rule: a node forgot something when it restarted'
+grep -qx 'exit code 1' err
+
 # The nodes' logs are removed.
 rmdir disks
 
