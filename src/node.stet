@@ -2,6 +2,7 @@
 import ./firmware { Baseline, Digest, Verdict }
 import ./fleet { Canary, Epoch, Fleet, NodeId, canary_name }
 import ./round { Candidate, Fact, Round, is_decided_by }
+import ./rules { is_lawful, may_follow, promotion_count }
 
 // A fact from the election for `epoch`.
 pub data Entry { epoch: Epoch, fact: Fact }
@@ -38,6 +39,9 @@ pub type Node {
       1 <= epoch <= @winners.size and @winners[epoch - 1] == candidate
     }
   }
+  claim @winners.size == promotion_count(@journal)
+
+  claim is_lawful(@fleet, @id, @journal)
 
 pub spec fn holds(rounds: Map<Epoch, Round>, epoch: Epoch, fact: Fact) -> Bool {
   rounds.get(epoch) is some(round) and round.facts.has(fact)
@@ -68,12 +72,24 @@ pub fn Node.restore(fleet: Fleet, id: NodeId, journal: [Entry]) -> Node? {
       and every entry: Entry { node.journal.has(entry) == journal.has(entry) }
   }
 
+  claim if is_lawful(fleet, id, journal) { result is some(node) and node.journal == journal }
+
   var node = Node.new(fleet, id)
-  for entry in journal {
+  for at, entry in journal {
+    invariant every seen: Entry { node.journal.has(seen) == journal[..at].has(seen) }
+    invariant if is_lawful(fleet, id, journal) { node.journal == journal[..at] }
+
     if not node.knows(entry) and not node.record(entry) { return none }
   }
 
   node
+}
+
+// A node's own journal is never turned down, and gives it back the same baselines.
+pub proof fn own_journal_restores(node: Node) {
+  claim Node.restore(node.fleet, node.id, node.journal) is some(restored)
+    and restored.journal == node.journal
+    and restored.winners == node.winners
 }
 
 pub fn Node.epoch(self) -> Epoch { @winners.size }
@@ -155,12 +171,14 @@ fn Node.decide(edit self, epoch: Epoch) -> Bool {
 // that the node has reached are closed, and it reaches them in order.
 fn Node.record(edit self, entry: Entry) -> Bool {
   claim @fleet == old @fleet and @id == old @id
+  claim result == may_follow(@fleet, @id, old @journal, entry)
   claim @journal == if result { old @journal + [entry] } else { old @journal }
 
   if entry.epoch <= @epoch() { return false }
   if entry.fact is :promoted(_) and entry.epoch != @epoch() + 1 { return false }
 
   edit round = @rounds.get_or_insert_by(entry.epoch, () => Round.new(@fleet, @id))
+  proof rules.round_agrees(round, @journal, entry.epoch, entry.fact)
   if not round.record(entry.fact) { return false }
   @journal.push(entry)
   if entry.fact is :promoted(winner) { @winners.push(winner) }

@@ -80,6 +80,7 @@ pub fn Round.new(fleet: Fleet, node: NodeId) -> Round {
 // the same rules hold for the node's own decisions, its peers' messages and its disk.
 pub fn Round.record(edit self, fact: Fact) -> Bool {
   claim @fleet == old @fleet and @node == old @node
+  claim result == (not (old @facts).has(fact) and (old self).allows(fact))
   claim every other: Fact {
     @facts.has(other) == ((old @facts).has(other) or (result and other == fact))
   }
@@ -89,7 +90,7 @@ pub fn Round.record(edit self, fact: Fact) -> Bool {
   true
 }
 
-fn Round.allows(self, fact: Fact) -> Bool {
+pub fn Round.allows(self, fact: Fact) -> Bool {
   match fact {
     :staged(_) | :withdrawal(_) | :measured(_, _) => true
     :vote(canary, candidate) => not @is_home_of(canary) or @may_vote(canary, candidate)

@@ -67,8 +67,11 @@ pub fn World.deliver(edit self, id: NodeId, message_index: Size) {
 // A crash keeps only the journal. A step that it cuts short is one that never happened, since a
 // Collector says nothing until the step is on its disk.
 pub fn World.crash_and_restart(edit self, id: NodeId) {
-  @nodes[id] =
-    Node.restore(@fleet, id, @nodes[id].journal) else panic("a node's own journal restores")
+  restored = Node.restore(@fleet, id, @nodes[id].journal)
+
+  // Without this, the proofs would just leave out any run in which a node can't restart.
+  prove restored is not none
+  @nodes[id] = restored else panic("a node's own journal restores")
   @past.push(@nodes[id])
 }
 

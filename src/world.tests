@@ -1,5 +1,5 @@
-// The proofs would hold for nodes that never promoted anything, or could never restart. This tests
-// that they do both, however badly things went before.
+// The proofs would hold for nodes that never promoted anything. This tests that they do, however
+// badly things went before.
 import random
 import ./samples { v1 }
 

@@ -1,0 +1,60 @@
+// What a node's journal may hold, stated apart from the code that enforces it. Only claims use
+// this.
+import ./fleet { Canary, Epoch, Fleet, NodeId }
+import ./node { Entry }
+import ./round { Candidate, Fact, Round }
+
+// Each entry was allowed by those before it.
+pub spec fn is_lawful(fleet: Fleet, id: NodeId, journal: [Entry]) -> Bool {
+  every at, entry in journal { may_follow(fleet, id, journal[..at], entry) }
+}
+
+// Whether node `id` may add the entry to a journal that has `known` in it.
+pub spec fn may_follow(fleet: Fleet, id: NodeId, known: [Entry], entry: Entry) -> Bool {
+  opaque
+
+  entry.epoch > promotion_count(known)
+    and (entry.fact is not :promoted(_) or entry.epoch == promotion_count(known) + 1)
+    and not known.has(entry)
+    and has_grounds(fleet, id, known, entry.epoch, entry.fact)
+}
+
+pub spec fn promotion_count(journal: [Entry]) -> Int {
+  journal.count(entry => entry.fact is :promoted(_))
+}
+
+spec fn has_grounds(fleet: Fleet, id: NodeId, known: [Entry], epoch: Epoch, fact: Fact) -> Bool {
+  opaque
+
+  match fact {
+    :staged(_) | :withdrawal(_) | :measured(_, _) => true
+    :vote(canary, candidate) =>
+      fleet.home(canary) != id or may_vote(known, epoch, canary, candidate)
+    :refusal(canary, candidate) =>
+      fleet.home(canary) != id or not knows(known, epoch, :vote(canary, candidate))
+    :dropped(candidate) => range_list(0, fleet.canaries)
+        .count(canary => knows(known, epoch, :refusal(canary, candidate)))
+      > fleet.canaries - fleet.quorum
+    :promoted(candidate) => range_list(0, fleet.canaries)
+        .count(canary => knows(known, epoch, :vote(canary, candidate)))
+      >= fleet.quorum
+  }
+}
+
+spec fn may_vote(known: [Entry], epoch: Epoch, canary: Canary, candidate: Candidate) -> Bool {
+  knows(known, epoch, :measured(canary, candidate.baseline.digest))
+    and not knows(known, epoch, :refusal(canary, candidate))
+    and every held: Candidate {
+      if knows(known, epoch, :vote(canary, held)) { knows(known, epoch, :dropped(held)) }
+    }
+}
+
+pub spec fn knows(known: [Entry], epoch: Epoch, fact: Fact) -> Bool {
+  known.has(Entry { epoch, fact })
+}
+
+// A round that holds one epoch's part of a journal allows just what these rules do.
+pub proof fn round_agrees(round: Round, known: [Entry], epoch: Epoch, fact: Fact) {
+  require every other: Fact { round.facts.has(other) == knows(known, epoch, other) }
+  claim round.allows(fact) == has_grounds(round.fleet, round.node, known, epoch, fact)
+}
