@@ -52,6 +52,7 @@ pub spec fn holds(rounds: Map<Epoch, Round>, epoch: Epoch, fact: Fact) -> Bool {
 pub spec fn Node.grew_from(self, before: Node, heard: [Entry]) -> Bool {
   @fleet == before.fleet
     and @id == before.id
+    and before.journal.is_prefix_of(@journal)
     and every entry in before.journal { @journal.has(entry) }
     and every entry in @journal {
       before.journal.has(entry) or heard.has(entry) or is_decided_by(@fleet, @id, entry.fact)
@@ -104,6 +105,8 @@ pub fn Node.votes(self, epoch: Epoch, candidate: Candidate) -> Int {
 
 // Returns none for an epoch that the node hasn't reached.
 pub fn Node.baseline(self, epoch: Epoch) -> Baseline? {
+  claim if epoch == 0 { result == @fleet.first_baseline }
+
   if epoch == 0 { @fleet.first_baseline } else { @winners.get(epoch - 1)?.baseline }
 }
 
@@ -188,6 +191,7 @@ fn Node.record(edit self, entry: Entry) -> Bool {
 // All that the node knows of the open elections. It's sent again and again, so nothing has to be
 // acknowledged, and a restart has no conversation to resume.
 pub fn Node.gossip(self) -> Message {
+  claim result.from == @id
   claim every entry in result.entries { @journal.has(entry) }
 
   var entries = List<Entry>()
@@ -203,7 +207,7 @@ pub fn Node.gossip(self) -> Message {
 pub fn Node.receive(edit self, message: Message) -> Message? {
   claim @grew_from(old self, message.entries)
   claim if result is some(notices) {
-    every entry in notices.entries { @journal.has(entry) }
+    notices.from == @id and every entry in notices.entries { @journal.has(entry) }
   }
 
   @learn(message.entries)
@@ -211,6 +215,7 @@ pub fn Node.receive(edit self, message: Message) -> Message? {
 }
 
 fn Node.notices_after(self, reached: Epoch) -> Message {
+  claim result.from == @id
   claim every entry in result.entries { @journal.has(entry) }
 
   var entries = List<Entry>()

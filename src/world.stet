@@ -21,7 +21,17 @@ pub type World {
   claim every node in @past {
     node.fleet == @fleet and are_genuine(node.journal, @fleet, @nodes, @reports)
   }
+  // No node ever forgets anything, or changes the order in which it learned it.
+  claim every node in @past {
+    @nodes.get(node.id) is some(now) and node.journal.is_prefix_of(now.journal)
+  }
   claim every message in @sent { are_genuine(message.entries, @fleet, @nodes, @reports) }
+
+  // A node remembers all that it has ever told its peers.
+  claim every message in @sent {
+    @nodes.get(message.from) is some(sender)
+      and every entry in message.entries { sender.journal.has(entry) }
+  }
 
 // Each ballot is still remembered by the canary's home, and each measurement was really reported.
 spec fn are_genuine(entries: [Entry], fleet: Fleet, nodes: [Node], reports: [Report]) -> Bool {
