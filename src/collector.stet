@@ -19,8 +19,16 @@ pub table DiskProblem | message: LogLine {
 
 // Dropping a Collector is a crash, and `open` is the restart.
 pub unique type Collector { pub readonly node: Node, log: wal.BlockingLog, saved_count: Size }
+  claim @saved_count <= @node.journal.size
+
+// Everything that the node knows has been appended to its log.
+spec fn Collector.is_saved(self) -> Bool { @saved_count == @node.journal.size }
 
 pub fn Collector.open(folder: Path, fleet: Fleet, id: NodeId) -> Collector {
+  claim if succeeds {
+    wal.BlockingLog.is_ok returned true and result.node.fleet == fleet and result.node.id == id
+  }
+
   var journal = List<Entry>()
   log = wal.open_blocking(folder, node_name(id), record => {
     step = bytes.try_decode<Step>(record) else return false
@@ -36,6 +44,8 @@ pub fn Collector.open(folder: Path, fleet: Fleet, id: NodeId) -> Collector {
 }
 
 pub fn Collector.take_report(edit self, report: Report) -> Verdict {
+  claim if succeeds { @is_saved() and result == (old @node).judge(report) }
+
   @save()  // An earlier step may have failed to.
   baseline = @node.baseline(report.epoch)
   verdict = @node.take_report(report)
@@ -54,22 +64,37 @@ pub fn Collector.take_report(edit self, report: Report) -> Verdict {
 
 // Takes an instruction from the operator.
 pub fn Collector.learn(edit self, entry: Entry) {
+  claim if succeeds { @is_saved() }
+
   @node.learn([entry])
   @save()
 }
 
 pub fn Collector.receive(edit self, message: Message) -> Message? {
+  claim if succeeds { @is_saved() }
+
   notices = @node.receive(message)
   @save()
   notices
 }
 
 pub fn Collector.gossip(edit self) -> Message {
+  claim if succeeds { @is_saved() }
+
   @save()  // An earlier step may have failed to.
   @node.gossip()
 }
 
 fn Collector.save(edit self) {
+  claim identical(@node, old @node)
+  claim if succeeds { @is_saved() }
+
+  // Entries only count as saved once the log has taken a record of just those entries.
+  claim @saved_count == old @saved_count
+    or (@is_saved() and any wal.BlockingLog.append(_, record) returned _ {
+      record == bytes.encode(Step { entries: @node.journal[old @saved_count..] })
+    })
+
   entries = @node.journal[@saved_count..]
   if entries.is_empty() { return }
   @log.append(bytes.encode(Step { entries }))

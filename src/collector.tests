@@ -1,3 +1,4 @@
+import sim
 import system { FakeDisk, FakeLog }
 import ./samples { five_canaries, match_of, v1, v2, v3 }
 
@@ -39,6 +40,22 @@ test "nothing is said until it's saved" {
   expect collector.receive(Message { from: 1, reached: 0, entries: [] }) fails _
   expect collector.gossip() fails _
   expect not Log.lines.any(line => line.contains("promoted"))
+}
+
+test "a node that carries on after its disk has failed still remembers all that it says" {
+  var collector = Collector.open("data", five_canaries, 0)
+  var said = List<Entry>()
+  simulate(() => {
+    collector.learn(Entry { epoch: 1, fact: :staged(v2) }) catch _ {}
+    for canary in [0, 3] {
+      _ = collector.take_report(match_of(canary, v2)) catch _ {}
+      said.extend(collector.gossip().entries) catch _ {}
+    }
+  })
+
+  Disk.restart(Sim.below(9))
+  restarted = Collector.open("data", five_canaries, 0)
+  expect said.all(entry => restarted.node.knows(entry))
 }
 
 test "a log from a fleet with a smaller quorum is refused" {
