@@ -26,10 +26,11 @@ pub type Round {
   pub readonly node: NodeId,
   pub readonly facts: Set<Fact>,
 }
-  // The node only votes for a canary that matched, and never both votes and refuses for it.
+  // The node only votes for a staged candidate that the canary matched, and never also refuses it.
   claim every canary: Canary, candidate: Candidate {
     if @fleet.home(canary) == @node and @facts.has(:vote(canary, candidate)) {
-      @facts.has(:measured(canary, candidate.baseline.digest))
+      @facts.has(:staged(candidate))
+        and @facts.has(:measured(canary, candidate.baseline.digest))
         and not @facts.has(:refusal(canary, candidate))
     }
   }
@@ -105,6 +106,7 @@ fn Round.is_home_of(self, canary: Canary) -> Bool { @fleet.home(canary) == @node
 
 fn Round.may_vote(self, canary: Canary, candidate: Candidate) -> Bool {
   @facts.has(:measured(canary, candidate.baseline.digest))
+    and @facts.has(:staged(candidate))
     and not @facts.has(:refusal(canary, candidate))
     and not @has_live_vote(canary)
 }

@@ -8,19 +8,26 @@ fn round_with(facts: [Fact]) -> Round {
 }
 
 test "a canary only votes for what it measured" {
-  round = round_with([:measured(0, "b2")])
+  round = round_with([:staged(v2), :measured(0, "b2")])
   expect round.allows(:vote(0, v2))
-  expect not round.allows(:vote(0, v3))
+  expect not round_with([:staged(v3), :measured(0, "b2")]).allows(:vote(0, v3))
   expect not round.allows(:vote(3, v2))
 }
 
+test "a canary only votes for what was staged" {
+  round = round_with([:staged(v2), :measured(0, "b2")])
+  expect round.allows(:vote(0, v2))
+  expect not round.allows(:vote(0, Candidate { ..v2, serial: 9 }))
+}
+
 test "a ballot is never taken back" {
-  expect not round_with([:measured(0, "b2"), :vote(0, v2)]).allows(:refusal(0, v2))
-  expect not round_with([:measured(0, "b2"), :refusal(0, v2)]).allows(:vote(0, v2))
+  expect not round_with([:staged(v2), :measured(0, "b2"), :vote(0, v2)]).allows(:refusal(0, v2))
+  expect not round_with([:staged(v2), :measured(0, "b2"), :refusal(0, v2)]).allows(:vote(0, v2))
 }
 
 test "a canary votes again only once its first choice is dropped" {
-  var round = round_with([:measured(0, "b2"), :measured(0, "c3"), :vote(0, v2)])
+  var round = round_with([:staged(v2), :measured(0, "b2"), :measured(0, "c3"), :vote(0, v2)])
+  expect round.record(:staged(v3))
   for canary in [1, 2, 4] {
     expect not round.record(:dropped(v2))
     expect not round.record(:vote(0, v3))

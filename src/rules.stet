@@ -42,7 +42,8 @@ spec fn has_grounds(fleet: Fleet, id: NodeId, known: [Entry], epoch: Epoch, fact
 }
 
 spec fn may_vote(known: [Entry], epoch: Epoch, canary: Canary, candidate: Candidate) -> Bool {
-  knows(known, epoch, :measured(canary, candidate.baseline.digest))
+  knows(known, epoch, :staged(candidate))
+    and knows(known, epoch, :measured(canary, candidate.baseline.digest))
     and not knows(known, epoch, :refusal(canary, candidate))
     and every held: Candidate {
       if knows(known, epoch, :vote(canary, held)) { knows(known, epoch, :dropped(held)) }

@@ -11,21 +11,24 @@ pub type World {
   pub readonly nodes: List<Node>,
   pub readonly past: List<Node>,  // Every state that any node has been in, up to now.
   pub readonly sent: List<Message> = [],
+  pub readonly instructions: List<Entry> = [],  // The operator's stagings and withdrawals.
   pub readonly reports: List<Report> = [],
 }
   claim @nodes.size == @fleet.nodes
   claim every id, node in @nodes { node.id == id and @past.has(node) }
   claim every node in @nodes {
-    node.fleet == @fleet and are_genuine(node.journal, @fleet, @nodes, @reports)
+    node.fleet == @fleet and are_genuine(node.journal, @fleet, @nodes, @instructions, @reports)
   }
   claim every node in @past {
-    node.fleet == @fleet and are_genuine(node.journal, @fleet, @nodes, @reports)
+    node.fleet == @fleet and are_genuine(node.journal, @fleet, @nodes, @instructions, @reports)
   }
   // No node ever forgets anything, or changes the order in which it learned it.
   claim every node in @past {
     @nodes.get(node.id) is some(now) and node.journal.is_prefix_of(now.journal)
   }
-  claim every message in @sent { are_genuine(message.entries, @fleet, @nodes, @reports) }
+  claim every message in @sent {
+    are_genuine(message.entries, @fleet, @nodes, @instructions, @reports)
+  }
 
   // A node remembers all that it has ever told its peers.
   claim every message in @sent {
@@ -33,15 +36,23 @@ pub type World {
       and every entry in message.entries { sender.journal.has(entry) }
   }
 
-// Each ballot is still remembered by the canary's home, and each measurement was really reported.
-spec fn are_genuine(entries: [Entry], fleet: Fleet, nodes: [Node], reports: [Report]) -> Bool {
+// Each ballot is still remembered by the canary's home, each instruction is the operator's, and
+// each measurement was really reported.
+spec fn are_genuine(
+  entries: [Entry],
+  fleet: Fleet,
+  nodes: [Node],
+  instructions: [Entry],
+  reports: [Report],
+) -> Bool {
   every entry in entries {
     match entry.fact {
       :vote(canary, _) | :refusal(canary, _) =>
         nodes.get(fleet.home(canary)) is some(home) and home.journal.has(entry)
       :measured(canary, measurement) =>
         reports.has(Report { device: :canary(canary), epoch: entry.epoch, measurement })
-      else => true
+      :staged(_) | :withdrawal(_) => instructions.has(entry)
+      :dropped(_) | :promoted(_) => true  // Each node counts the ballots for itself.
     }
   }
 }
@@ -52,12 +63,16 @@ pub fn World.new(fleet: Fleet) -> World {
 }
 
 pub fn World.stage(edit self, id: NodeId, epoch: Epoch, candidate: Candidate) {
-  @nodes[id].learn([Entry { epoch, fact: :staged(candidate) }])
+  entry = Entry { epoch, fact: :staged(candidate) }
+  @instructions.push(entry)
+  @nodes[id].learn([entry])
   @past.push(@nodes[id])
 }
 
 pub fn World.withdraw(edit self, id: NodeId, epoch: Epoch, candidate: Candidate) {
-  @nodes[id].learn([Entry { epoch, fact: :withdrawal(candidate) }])
+  entry = Entry { epoch, fact: :withdrawal(candidate) }
+  @instructions.push(entry)
+  @nodes[id].learn([entry])
   @past.push(@nodes[id])
 }
 
@@ -111,6 +126,27 @@ pub proof fn a_quorum_matched(world: World, node: Node, epoch: Epoch, baseline: 
     if facts.has(:vote(canary, winner)) { has_matched(world, canary, epoch, baseline) }
   } by {
     voter_matched(world, node, epoch, canary, winner)
+  }
+}
+
+// Each baseline after the first was staged by the operator, for that very epoch.
+pub proof fn the_operator_staged_it(world: World, node: Node, epoch: Epoch) {
+  require world.past.has(node), 1 <= epoch <= node.epoch()
+
+  spec winner = node.winners[epoch - 1]
+  claim node.baseline(epoch) == winner.baseline
+  claim world.instructions.has(Entry { epoch, fact: :staged(winner) })
+
+  // Some canary voted for it, and that canary's home had seen it staged.
+  votes = node.rounds[epoch].facts
+  count_range(range_list(0, world.fleet.canaries), canary => votes.has(:vote(canary, winner)))
+  prove every canary in 0..world.fleet.canaries {
+    if votes.has(:vote(canary, winner)) {
+      world.instructions.has(Entry { epoch, fact: :staged(winner) })
+    }
+  } by {
+    known_at_home(world, node, epoch, canary, winner)
+    prove holds(world.nodes[world.fleet.home(canary)].rounds, epoch, :staged(winner))
   }
 }
 
