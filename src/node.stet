@@ -59,6 +59,15 @@ pub spec fn Node.grew_from(self, before: Node, heard: [Entry]) -> Bool {
     }
 }
 
+// The node has taken in each of the operator's instructions among these, unless it came too late.
+pub spec fn Node.has_heard(self, entries: [Entry]) -> Bool {
+  every entry in entries {
+    if entry.fact is :staged(_) | :withdrawal(_) and entry.epoch > @winners.size {
+      @journal.has(entry)
+    }
+  }
+}
+
 pub fn Node.new(fleet: Fleet, id: NodeId) -> Node {
   claim result.fleet == fleet and result.id == id and result.journal.is_empty()
 
@@ -140,9 +149,13 @@ pub fn Node.take_report(edit self, report: Report) -> Verdict {
 // Records what's new, and then casts the ballots and makes the promotions that follow from it.
 pub fn Node.learn(edit self, entries: [Entry]) {
   claim @grew_from(old self, entries)
+  claim @has_heard(entries)
 
   var changed = Set<Epoch>()
-  for entry in entries {
+  for at, entry in entries {
+    // The prover can do without this, but takes far longer.
+    invariant @grew_from(old self, entries) and @has_heard(entries[..at])
+
     if @record(entry) { changed.add(entry.epoch) }
   }
 
@@ -159,6 +172,7 @@ pub fn Node.learn(edit self, entries: [Entry]) {
 // Returns whether it recorded anything, which may allow more.
 fn Node.decide(edit self, epoch: Epoch) -> Bool {
   claim @grew_from(old self, [])
+  claim @winners.size >= old @winners.size
 
   round = @rounds.get(epoch) else return false
   proposals = round.proposals(is_next_epoch: epoch == @epoch() + 1)
@@ -174,6 +188,11 @@ fn Node.decide(edit self, epoch: Epoch) -> Bool {
 // that the node has reached are closed, and it reaches them in order.
 fn Node.record(edit self, entry: Entry) -> Bool {
   claim @fleet == old @fleet and @id == old @id
+  claim @winners.size >= old @winners.size
+  claim if entry.fact is :staged(_) | :withdrawal(_) and entry.epoch > @winners.size {
+    @journal.has(entry)
+  }
+
   claim result == may_follow(@fleet, @id, old @journal, entry)
   claim @journal == if result { old @journal + [entry] } else { old @journal }
 
@@ -206,6 +225,7 @@ pub fn Node.gossip(self) -> Message {
 // Learns from a peer's message. If the peer is behind, returns the promotion notices that it lacks.
 pub fn Node.receive(edit self, message: Message) -> Message? {
   claim @grew_from(old self, message.entries)
+  claim @has_heard(message.entries)
   claim if result is some(notices) {
     notices.from == @id and every entry in notices.entries { @journal.has(entry) }
   }

@@ -99,6 +99,14 @@ test "a withdrawn candidate isn't promoted, and frees its voters" {
   expect nodes.all(node => node.winners == [v3])
 }
 
+test "a withdrawal or a later candidate beats a match that comes in the same message" {
+  var node = Node.new(five_canaries, 0)
+  facts: List<Fact> = [:staged(v2), :measured(0, "b2"), each(Fact.withdrawal(v2), :staged(v3))]
+  entries = facts.map(fact => Entry { epoch: 1, fact })
+  expect node.receive(Message { from: 1, reached: 0, entries }) is none
+  expect node.knows(Entry { epoch: 1, fact: :refusal(0, v2) })
+}
+
 test "a quorum that nobody has counted yet outlasts a withdrawal and a rival" {
   var nodes = three_nodes()
   for id in 0..3 {

@@ -109,6 +109,13 @@ fn Round.may_vote(self, canary: Canary, candidate: Candidate) -> Bool {
     and @facts.has(:staged(candidate))
     and not @facts.has(:refusal(canary, candidate))
     and not @has_live_vote(canary)
+    and not @is_called_off(candidate)
+}
+
+// Whether the operator has withdrawn the candidate, or staged a later one.
+fn Round.is_called_off(self, candidate: Candidate) -> Bool {
+  @facts.has(:withdrawal(candidate))
+    or @facts.any(fact => fact is :staged(later) and later.serial > candidate.serial)
 }
 
 // Whether the canary has voted for a candidate that may still win.
@@ -145,7 +152,7 @@ fn Round.refusals(self, candidate: Candidate) -> Int {
 }
 
 // What the node would like to record next. `record` turns down whatever isn't allowed yet, so a
-// mistake here could stall an election, but couldn't give it two winners.
+// mistake here could stall an election, but couldn't give it two winners or a wrong one.
 pub fn Round.proposals(self, is_next_epoch: Bool) -> List<Fact> {
   claim every fact in result { is_decided_by(@fleet, @node, fact) }
 

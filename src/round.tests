@@ -20,6 +20,12 @@ test "a canary only votes for what was staged" {
   expect not round.allows(:vote(0, Candidate { ..v2, serial: 9 }))
 }
 
+test "a candidate that's withdrawn or replaced gets no more votes" {
+  var round = round_with([:staged(v2), :measured(0, "b2")])
+  expect round.record(each(Fact.withdrawal(v2), :staged(v3)))
+  expect not round.allows(:vote(0, v2))
+}
+
 test "a ballot is never taken back" {
   expect not round_with([:staged(v2), :measured(0, "b2"), :vote(0, v2)]).allows(:refusal(0, v2))
   expect not round_with([:staged(v2), :measured(0, "b2"), :refusal(0, v2)]).allows(:vote(0, v2))

@@ -45,9 +45,17 @@ spec fn may_vote(known: [Entry], epoch: Epoch, canary: Canary, candidate: Candid
   knows(known, epoch, :staged(candidate))
     and knows(known, epoch, :measured(canary, candidate.baseline.digest))
     and not knows(known, epoch, :refusal(canary, candidate))
+    and not is_called_off(known, epoch, candidate)
     and every held: Candidate {
       if knows(known, epoch, :vote(canary, held)) { knows(known, epoch, :dropped(held)) }
     }
+}
+
+// The candidate was withdrawn, or a later one was staged for its epoch.
+pub spec fn is_called_off(known: [Entry], epoch: Epoch, candidate: Candidate) -> Bool {
+  knows(known, epoch, :withdrawal(candidate)) or any later: Candidate {
+    later.serial > candidate.serial and knows(known, epoch, :staged(later))
+  }
 }
 
 pub spec fn knows(known: [Entry], epoch: Epoch, fact: Fact) -> Bool {
@@ -58,4 +66,27 @@ pub spec fn knows(known: [Entry], epoch: Epoch, fact: Fact) -> Bool {
 pub proof fn round_agrees(round: Round, known: [Entry], epoch: Epoch, fact: Fact) {
   require every other: Fact { round.facts.has(other) == knows(known, epoch, other) }
   claim round.allows(fact) == has_grounds(round.fleet, round.node, known, epoch, fact)
+}
+
+// A journal that goes on from one in which a candidate is called off has no new vote of its node's
+// for that candidate.
+pub proof fn no_later_vote(
+  fleet: Fleet,
+  known: [Entry],
+  journal: [Entry],
+  epoch: Epoch,
+  canary: Canary,
+  candidate: Candidate,
+) {
+  require is_lawful(fleet, fleet.home(canary), journal), known.is_prefix_of(journal)
+  require is_called_off(known, epoch, candidate)
+
+  spec vote = Entry { epoch, fact: :vote(canary, candidate) }
+  claim if journal.has(vote) { known.has(vote) }
+
+  if journal.find(vote) is some(at) and at >= known.size {
+    prove every entry in known { journal[..at].has(entry) }
+    prove is_called_off(journal[..at], epoch, candidate)
+    prove may_follow(fleet, fleet.home(canary), journal[..at], vote)
+  }
 }

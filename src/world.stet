@@ -5,6 +5,7 @@ import ./firmware { Baseline }
 import ./fleet { Canary, Epoch, Fleet, NodeId }
 import ./node { Entry, Message, Node, Report, holds }
 import ./round { Candidate }
+import ./rules { is_called_off, knows }
 
 pub type World {
   pub readonly fleet: Fleet,
@@ -170,6 +171,73 @@ spec fn match_count(world: World, epoch: Epoch, baseline: Baseline) -> Int {
 
 spec fn has_matched(world: World, canary: Canary, epoch: Epoch, baseline: Baseline) -> Bool {
   world.reports.has(Report { device: :canary(canary), epoch, measurement: baseline.digest })
+}
+
+// Once a node has heard that a candidate was withdrawn or replaced, none of its canaries gets a new
+// vote for that candidate, in any node's eyes.
+pub proof fn no_vote_once_called_off(
+  world: World,
+  home: Node,
+  node: Node,
+  epoch: Epoch,
+  canary: Canary,
+  candidate: Candidate,
+) {
+  require world.past.has(home), world.past.has(node), home.id == world.fleet.home(canary)
+  require is_called_off(home.journal, epoch, candidate)
+  claim if knows(node.journal, epoch, :vote(canary, candidate)) {
+    knows(home.journal, epoch, :vote(canary, candidate))
+  }
+
+  rules.no_later_vote(
+    world.fleet,
+    home.journal,
+    world.nodes[home.id].journal,
+    epoch,
+    canary,
+    candidate,
+  )
+}
+
+// A candidate is never promoted if it's called off in time, which is when too few canaries are left
+// to make a quorum.
+pub proof fn called_off_in_time(world: World, node: Node, epoch: Epoch, candidate: Candidate) {
+  spec canaries = range_list(0, world.fleet.canaries)
+
+  require world.past.has(node)
+  require canaries.count(canary => was_warned(world, canary, epoch, candidate))
+    > world.fleet.canaries - world.fleet.quorum
+
+  claim node.winners.get(epoch - 1) != candidate
+
+  if node.winners.get(epoch - 1) == candidate {
+    votes = node.rounds[epoch].facts
+    counts_overlap(
+      canaries,
+      canary => was_warned(world, canary, epoch, candidate),
+      canary => votes.has(:vote(canary, candidate)),
+    )
+    prove every canary in 0..world.fleet.canaries {
+      if votes.has(:vote(canary, candidate)) { not was_warned(world, canary, epoch, candidate) }
+    } by {
+      prove every home in world.past {
+        if home.id == world.fleet.home(canary) and is_called_off(home.journal, epoch, candidate) {
+          knows(home.journal, epoch, :vote(canary, candidate))
+        }
+      } by {
+        no_vote_once_called_off(world, home, node, epoch, canary, candidate)
+      }
+    }
+  }
+}
+
+// The canary's home heard that the candidate was called off before it had cast the canary's vote.
+spec fn was_warned(world: World, canary: Canary, epoch: Epoch, candidate: Candidate) -> Bool {
+  any home in world.past {
+    home.id == world.fleet.home(canary)
+      and is_called_off(home.journal, epoch, candidate)
+      and not knows(home.journal, epoch, :vote(canary, candidate))
+  }
 }
 
 // A candidate that any node has dropped is never promoted, before or after, by any node.
