@@ -95,8 +95,7 @@ pub fn Round.allows(self, fact: Fact) -> Bool {
   match fact {
     :staged(_) | :withdrawal(_) | :measured(_, _) => true
     :vote(canary, candidate) => not @is_home_of(canary) or @may_vote(canary, candidate)
-    :refusal(canary, candidate) =>
-      not @is_home_of(canary) or not @facts.has(:vote(canary, candidate))
+    :refusal(canary, candidate) => not @is_home_of(canary) or @may_refuse(canary, candidate)
     :dropped(candidate) => @refusals(candidate) > @fleet.canaries - @fleet.quorum
     :promoted(candidate) => @votes(candidate) >= @fleet.quorum
   }
@@ -110,6 +109,10 @@ fn Round.may_vote(self, canary: Canary, candidate: Candidate) -> Bool {
     and not @facts.has(:refusal(canary, candidate))
     and not @has_live_vote(canary)
     and not @is_called_off(candidate)
+}
+
+fn Round.may_refuse(self, canary: Canary, candidate: Candidate) -> Bool {
+  not @facts.has(:vote(canary, candidate)) and @is_called_off(candidate)
 }
 
 // Whether the operator has withdrawn the candidate, or staged a later one.

@@ -27,8 +27,16 @@ test "a candidate that's withdrawn or replaced gets no more votes" {
 }
 
 test "a ballot is never taken back" {
-  expect not round_with([:staged(v2), :measured(0, "b2"), :vote(0, v2)]).allows(:refusal(0, v2))
-  expect not round_with([:staged(v2), :measured(0, "b2"), :refusal(0, v2)]).allows(:vote(0, v2))
+  matched: List<Fact> = [:staged(v2), :measured(0, "b2")]
+  expect not round_with(matched + [:vote(0, v2), :withdrawal(v2)]).allows(:refusal(0, v2))
+  expect not round_with(matched + [:withdrawal(v2), :refusal(0, v2)]).allows(:vote(0, v2))
+}
+
+test "a candidate can't be refused until it's withdrawn or replaced" {
+  var round = round_with([:staged(Candidate { ..v3, serial: 0 }), :staged(v2), :withdrawal(v3)])
+  expect not round.allows(:refusal(0, v2))
+  expect round.record(each(Fact.withdrawal(v2), :staged(v3)))
+  expect round.allows(:refusal(0, v2))
 }
 
 test "a canary votes again only once its first choice is dropped" {

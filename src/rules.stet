@@ -31,7 +31,7 @@ spec fn has_grounds(fleet: Fleet, id: NodeId, known: [Entry], epoch: Epoch, fact
     :vote(canary, candidate) =>
       fleet.home(canary) != id or may_vote(known, epoch, canary, candidate)
     :refusal(canary, candidate) =>
-      fleet.home(canary) != id or not knows(known, epoch, :vote(canary, candidate))
+      fleet.home(canary) != id or may_refuse(known, epoch, canary, candidate)
     :dropped(candidate) => range_list(0, fleet.canaries)
         .count(canary => knows(known, epoch, :refusal(canary, candidate)))
       > fleet.canaries - fleet.quorum
@@ -49,6 +49,10 @@ spec fn may_vote(known: [Entry], epoch: Epoch, canary: Canary, candidate: Candid
     and every held: Candidate {
       if knows(known, epoch, :vote(canary, held)) { knows(known, epoch, :dropped(held)) }
     }
+}
+
+spec fn may_refuse(known: [Entry], epoch: Epoch, canary: Canary, candidate: Candidate) -> Bool {
+  is_called_off(known, epoch, candidate) and not knows(known, epoch, :vote(canary, candidate))
 }
 
 // The candidate was withdrawn, or a later one was staged for its epoch.
@@ -88,5 +92,25 @@ pub proof fn no_later_vote(
     prove every entry in known { journal[..at].has(entry) }
     prove is_called_off(journal[..at], epoch, candidate)
     prove may_follow(fleet, fleet.home(canary), journal[..at], vote)
+  }
+}
+
+// A node only refuses a candidate that it knows to be called off.
+pub proof fn refusal_has_cause(
+  fleet: Fleet,
+  journal: [Entry],
+  epoch: Epoch,
+  canary: Canary,
+  candidate: Candidate,
+) {
+  spec refusal = Entry { epoch, fact: :refusal(canary, candidate) }
+
+  require is_lawful(fleet, fleet.home(canary), journal), journal.has(refusal)
+
+  claim is_called_off(journal, epoch, candidate)
+
+  if journal.find(refusal) is some(at) {
+    prove may_follow(fleet, fleet.home(canary), journal[..at], refusal)
+    prove is_called_off(journal[..at], epoch, candidate)
   }
 }

@@ -240,6 +240,33 @@ spec fn was_warned(world: World, canary: Canary, epoch: Epoch, candidate: Candid
   }
 }
 
+// A candidate is only dropped if the operator withdrew it, or staged a later one for its epoch.
+pub proof fn dropped_for_cause(world: World, node: Node, epoch: Epoch, candidate: Candidate) {
+  require world.past.has(node), holds(node.rounds, epoch, :dropped(candidate))
+  claim is_called_off(world.instructions, epoch, candidate)
+
+  // Some canary refused it, and that canary's home had heard why.
+  refusals = node.rounds[epoch].facts
+  count_range(
+    range_list(0, world.fleet.canaries),
+    canary => refusals.has(:refusal(canary, candidate)),
+  )
+  prove every canary in 0..world.fleet.canaries {
+    if refusals.has(:refusal(canary, candidate)) {
+      is_called_off(world.instructions, epoch, candidate)
+    }
+  } by {
+    known_at_home(world, node, epoch, canary, candidate)
+    rules.refusal_has_cause(
+      world.fleet,
+      world.nodes[world.fleet.home(canary)].journal,
+      epoch,
+      canary,
+      candidate,
+    )
+  }
+}
+
 // A candidate that any node has dropped is never promoted, before or after, by any node.
 pub proof fn dropped_is_final(world: World, a: Node, b: Node, epoch: Epoch, candidate: Candidate) {
   require world.past.has(a), world.past.has(b)
