@@ -5,106 +5,163 @@ import system { FakeDisk, FakeLog }
 import tasks
 import ./collector { Collector }
 import ./firmware { Baseline }
-import ./fleet { Epoch, Fleet, NodeId }
-import ./node { Entry, Message, Node, Report }
+import ./fleet { Epoch, NodeId }
+import ./node { Entry, Message, Report }
+import ./observer { Observer, Outside, three_canaries }
 import ./round { Candidate }
-import ./samples { v1, v2, v3 }
+import ./samples { v2, v3 }
 
-const three_canaries = Fleet { nodes: 3, canaries: 3, quorum: 2, first_baseline: v1 }
-
-// What's outside the nodes, and so outlives a crash.
-shared port Outside = Observer { send, take_mail, observe, is_consistent, has_reached }
-
-type Observer {
-  mail: Map<NodeId, List<Message>> = Map(),
-  baselines: Set<(Epoch, Baseline)> = Set(),  // Every one that any node has ever held.
-  journals: Map<NodeId, List<Entry>> = Map(),
-  has_forgotten: Bool = false,
-}
-
-fn Observer.send(edit self, to: NodeId, message: Message) {
-  @mail.get_or_insert(to, []).push(message)
-}
-
-fn Observer.take_mail(edit self, id: NodeId) -> List<Message> { @mail.swap_remove(id) else [] }
-
-fn Observer.observe(edit self, node: Node) {
-  for at, winner in node.winners { @baselines.add((at + 1, winner.baseline)) }
-  if @journals.get(node.id) is some(before) and not before.all(entry => node.knows(entry)) {
-    @has_forgotten = true
-  }
-
-  @journals[node.id] = node.journal
-}
-
-fn Observer.is_consistent(self) -> Bool {
-  not @has_forgotten and @baselines.all(a => @baselines.all(b => a.0 != b.0 or a.1 == b.1))
-}
-
-fn Observer.has_reached(self, id: NodeId, epoch: Epoch) -> Bool {
-  @journals.get(id) is some(journal)
-    and journal.any(entry => entry.epoch == epoch and entry.fact is :promoted(_))
-}
+with Outside = Observer.new(), Log = FakeLog.new()
 
 fn send(to: NodeId, message: Message) {
   if not sim.should_fail("send", kinds: [:lost_request]) { Outside.send(to, message) }
 }
 
-// Stages a candidate, which the node's own canary matches.
-fn offer(edit collector: Collector, candidate: Candidate) {
-  collector.learn(Entry { epoch: 1, fact: :staged(candidate) })
-  measurement = candidate.baseline.digest
-  _ = collector.take_report(Report { device: :canary(collector.node.id), epoch: 1, measurement })
+fn instruct(edit collector: Collector, entry: Entry) {
+  Outside.note_instruction(entry)
+  collector.learn(entry)
   Outside.observe(collector.node)
 }
 
-// Two of the canaries vote for v2 before their nodes hear of v3. A node that restarts is only
-// offered v3, which would win a second quorum if the node had forgotten its vote.
-fn run_node(id: NodeId) {
-  var collector = Collector.open("data", three_canaries, id)
+fn judge(edit collector: Collector, report: Report) {
+  Outside.note_report(report)
+  reached = collector.node.epoch()
+  Outside.note_verdict(report, reached, collector.take_report(report))
   Outside.observe(collector.node)
-  if collector.node.journal.is_empty() and id < 2 { offer(edit collector, v2) }
-  offer(edit collector, v3)
+}
 
-  for _ in 0..4 {
-    message = collector.gossip()
-    for peer in 0..3 {
-      if peer != id { send(peer, message) }
-    }
+// The node's own canary reports that it runs the candidate.
+fn report_match(edit collector: Collector, epoch: Epoch, candidate: Candidate) {
+  measurement = candidate.baseline.digest
+  judge(edit collector, Report { device: :canary(collector.node.id), epoch, measurement })
+}
 
-    sim.sleep(1s)
-    for received in Outside.take_mail(id).reversed() {
-      if collector.receive(received) is some(notices) { send(received.from, notices) }
-      Outside.observe(collector.node)
-    }
+fn offer(edit collector: Collector, epoch: Epoch, candidate: Candidate) {
+  instruct(edit collector, Entry { epoch, fact: :staged(candidate) })
+  report_match(edit collector, epoch, candidate)
+}
+
+// Gossips, waits, and then reads the mail backward.
+fn talk(edit collector: Collector) {
+  message = collector.gossip()
+  for peer in 0..3 {
+    if peer != collector.node.id { send(peer, message) }
+  }
+
+  sim.sleep(1s)
+  for received in Outside.take_mail(collector.node.id).reversed() {
+    if collector.receive(received) is some(notices) { send(received.from, notices) }
+    Outside.observe(collector.node)
+  }
+}
+
+// A device that runs v3 reports once for each epoch.
+fn judge_device(edit collector: Collector) {
+  for epoch in 0..=2 {
+    judge(edit collector, Report {
+      device: :ordinary("d1"),
+      epoch,
+      measurement: v3.baseline.digest,
+    })
   }
 }
 
 // Each start follows a power failure. A node whose disk fails is restarted, as if it had crashed.
-fn keep_running(id: NodeId) {
+fn keep_running(id: NodeId, story: Story) {
   with Fs, Disk, FileInfo, FileControl = FakeDisk.new() {
     sim.with_crashes(() => {
       for _ in 0..3 {
         Disk.restart(Sim.below(9))
-        run_node(id) catch _ { continue }
+        run_node(id, story) catch _ { continue }
         return
       }
     })
   }
 }
 
-with Outside = Observer {}, Log = FakeLog.new()
+type Story = rivals | withdrawals
+
+fn run_node(id: NodeId, story: Story) {
+  var collector = Collector.open("data", three_canaries, id)
+  Outside.observe(collector.node)
+  match story {
+    :rivals => play_rivals(edit collector)
+    :withdrawals => play_withdrawals(edit collector)
+  }
+}
+
+// Two of the canaries vote for v2 before their nodes hear of v3. A node that restarts is only
+// offered v3, which would win a second quorum if the node had forgotten its vote.
+fn play_rivals(edit collector: Collector) {
+  if collector.node.journal.is_empty() and collector.node.id < 2 { offer(edit collector, 1, v2) }
+  offer(edit collector, 1, v3)
+  for _ in 0..4 { talk(edit collector) }
+}
 
 test "whatever fails, no epoch ever has two baselines, and no node forgets" {
   set_time_limit(120s)
   sim.always(
-    () => Outside.is_consistent(),
-    () => { simulate(() => sim.each_index(3, id => keep_running(id))) },
+    () => Outside.keeps_rules(),
+    () => {
+      simulate(() => sim.each_index(3, id => keep_running(id, :rivals)))
+    },
   )
 }
 
 test "if nothing fails, every node reaches the next epoch" {
-  sim.each_index(3, id => keep_running(id))
-  expect Outside.is_consistent()
+  sim.each_index(3, id => keep_running(id, :rivals))
+  expect Outside.keeps_rules()
   expect [0, 1, 2].all(id => Outside.has_reached(id, 1))
+}
+
+const v4 = Candidate { serial: 3, baseline: Baseline { name: "v4", digest: "d4" } }
+
+// Every canary matches v2, but only c1 does so before its node hears of the withdrawal. So v2 is
+// dropped, which frees c1 to elect v3. In epoch 2, a withdrawal of v4 races with the votes for it.
+// A node that restarts goes through it all again.
+fn play_withdrawals(edit collector: Collector) {
+  id = collector.node.id
+  instruct(edit collector, Entry { epoch: 1, fact: :staged(v2) })
+  if id > 0 {
+    instruct(edit collector, Entry { epoch: 1, fact: :withdrawal(v2) })
+  }
+
+  report_match(edit collector, 1, v2)
+  talk(edit collector)
+
+  if id < 2 { offer(edit collector, 1, v3) }
+  talk(edit collector)
+  judge_device(edit collector)
+
+  if id == 0 {
+    instruct(edit collector, Entry { epoch: 2, fact: :withdrawal(v4) })
+  }
+
+  offer(edit collector, 2, v4)
+  sim.sleep(500ms)  // So the withdrawal only beats a node that's been held up.
+  for _ in 0..2 { talk(edit collector) }  // A node that's behind gets its notices in the second.
+  judge_device(edit collector)
+}
+
+test "whatever fails, two epochs with withdrawals keep every rule at every step" {
+  set_time_limit(120s)
+  sim.always(
+    () => Outside.keeps_rules() and not Outside.has_said(Entry { epoch: 1, fact: :promoted(v2) }),
+    () => {
+      simulate(() => sim.each_index(3, id => keep_running(id, :withdrawals)))
+    },
+  )
+}
+
+test "if nothing fails, the first withdrawal is in time, and the second is too late" {
+  sim.each_index(3, id => keep_running(id, :withdrawals))
+  expect Outside.keeps_rules()
+  expect [0, 1, 2].all(id => Outside.has_reached(id, 2))
+  expect Outside.has_said(Entry { epoch: 1, fact: :vote(0, v2) })
+  expect Outside.has_said(Entry { epoch: 1, fact: :dropped(v2) })
+  expect Outside.has_said(Entry { epoch: 1, fact: :promoted(v3) })
+  expect Outside.has_said(Entry { epoch: 2, fact: :refusal(0, v4) })
+  expect Outside.has_judged(1, :pass)
+    and Outside.has_judged(2, :drift)
+    and Outside.has_judged(2, :unknown_epoch)
 }
