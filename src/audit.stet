@@ -1,6 +1,6 @@
 // Watches a whole run from outside the nodes, and fails as soon as one breaks a rule in NOTES.md.
-// It shares none of their logic, and ignores their votes: it counts the reports that they were
-// given.
+// It shares none of their logic, and ignores their votes: it goes by the instructions and reports
+// that they were given.
 import ./firmware { Baseline, Digest, Verdict }
 import ./fleet { Canary, Epoch, Fleet }
 import ./node { Entry, Node, Report }
@@ -9,6 +9,8 @@ import ./round { Candidate }
 pub table Violation | message: Str {
   two_baselines     | "an epoch has two baselines"
   no_quorum         | "a candidate was promoted before a quorum matched it"
+  unstaged_winner   | "a candidate was promoted that the operator never staged for that epoch"
+  needless_drop     | "a candidate was dropped that the operator had neither withdrawn nor replaced"
   wrong_verdict     | "a report got the wrong verdict"
   dropped_winner    | "a candidate was both dropped and promoted"
   forgetful_restart | "a node forgot something when it restarted"
@@ -18,6 +20,8 @@ pub table Violation | message: Str {
 pub type Audit {
   quorum: Int,
   baselines: Map<Epoch, Baseline>,
+  staged: Map<Epoch, Set<Candidate>> = Map(),
+  withdrawn: Set<(Epoch, Candidate)> = Set(),
   matches: Map<(Epoch, Digest), Set<Canary>> = Map(),
   was_promoted: Map<(Epoch, Candidate), Bool> = Map(),  // False for one that was dropped.
 }
@@ -32,6 +36,18 @@ pub spec fn has_objected() -> Bool {
 
 pub fn Audit.new(fleet: Fleet) -> Audit {
   Audit { quorum: fleet.quorum, baselines: Map.of_pairs([(Epoch(0), fleet.first_baseline)]) }
+}
+
+// Notes a staging or a withdrawal as the operator gives it, whether or not it reaches any node.
+pub fn Audit.see_instruction(edit self, entry: Entry) {
+  if entry.fact is :staged(candidate) { @staged.get_or_insert(entry.epoch, Set()).add(candidate) }
+  if entry.fact is :withdrawal(candidate) { @withdrawn.add((entry.epoch, candidate)) }
+}
+
+// Returns the last candidate that was staged for the epoch, even if it has been withdrawn.
+fn Audit.newest(self, epoch: Epoch) -> Candidate? {
+  candidates = try @staged.get(epoch)
+  candidates.keys().max_by(candidate => candidate.serial)
 }
 
 // `reached` is the epoch of the node that judged the report, at the time.
@@ -52,8 +68,17 @@ pub fn Audit.check_verdict(edit self, report: Report, reached: Epoch, verdict: V
 
 // Checks an entry that the node has just added to its journal.
 pub fn Audit.check_entry(edit self, node: Node, entry: Entry) {
-  if entry.fact is :dropped(candidate) { @check_outcome(entry.epoch, candidate, false) }
+  if entry.fact is :dropped(candidate) {
+    @check_outcome(entry.epoch, candidate, false)
+    is_replaced = @newest(entry.epoch) is some(newest) and newest.serial > candidate.serial
+    if not is_replaced and not @withdrawn.has((entry.epoch, candidate)) {
+      fail Violation.needless_drop
+    }
+  }
+
   if entry.fact is :promoted(candidate) {
+    is_staged = @staged.get(entry.epoch) is some(candidates) and candidates.has(candidate)
+    if not is_staged { fail Violation.unstaged_winner }
     @check_outcome(entry.epoch, candidate, true)
     baseline = node.baseline(entry.epoch) else fail Violation.two_baselines
     @check_baseline(entry.epoch, baseline)
@@ -79,16 +104,12 @@ pub fn check_restart(crashed: Node, restarted: Node) {
 }
 
 // Checks a node once nothing more will happen. It has to be in the newest epoch, and can't be
-// sitting on a candidate that's ready.
+// sitting on a candidate that's ready, even one that it never heard of.
 pub fn Audit.check_settled(self, node: Node) {
   next = node.epoch() + 1
   if @baselines.has(next) { fail Violation.stalled }
 
-  staged = node.journal.filter_map(entry => {
-    if entry.epoch == next and entry.fact is :staged(candidate) { candidate } else { none }
-  })
-
-  newest = staged.max_by(candidate => candidate.serial) else return
+  newest = @newest(next) else return
   is_matched =
     @matches.get((next, newest.baseline.digest)) is some(canaries) and canaries.size >= @quorum
   if is_matched and not @was_promoted.has((next, newest)) { fail Violation.stalled }

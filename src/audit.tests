@@ -10,6 +10,16 @@ fn node_with(candidate: Candidate, matches: [Canary]) -> Node {
   node
 }
 
+// An audit that has seen these candidates staged for epoch 1.
+fn audit_with(candidates: [Candidate]) -> Audit {
+  var audit = Audit.new(pair)
+  for candidate in candidates {
+    audit.see_instruction(Entry { epoch: 1, fact: :staged(candidate) })
+  }
+
+  audit
+}
+
 fn Audit.see_matches(edit self, candidate: Candidate, canaries: [Canary]) {
   for canary in canaries {
     @check_verdict(match_of(canary, candidate), 0, :unknown_epoch)
@@ -21,20 +31,20 @@ fn Audit.see_promotion(edit self, candidate: Candidate) {
 }
 
 test "a second baseline is caught" {
-  var audit = Audit.new(pair)
+  var audit = audit_with([v2, v3])
   for candidate in [v2, v3] { audit.see_matches(candidate, [0, 1]) }
   for _ in 0..2 { audit.see_promotion(v2) }
   expect audit.see_promotion(v3) fails :two_baselines
 }
 
 test "one canary that matches twice isn't a quorum" {
-  var audit = Audit.new(pair)
+  var audit = audit_with([v2])
   audit.see_matches(v2, [0, 0])
   expect audit.see_promotion(v2) fails :no_quorum
 }
 
 test "a wrong verdict is caught" {
-  var audit = Audit.new(pair)
+  var audit = audit_with([v2])
   report = Report { device: :ordinary("d1"), epoch: 0, measurement: "a1" }
   expect audit.check_verdict(report, 0, :pass) succeeds
   expect audit.check_verdict(report, 0, each(:drift, :unknown_epoch)) fails :wrong_verdict
@@ -43,10 +53,25 @@ test "a wrong verdict is caught" {
 }
 
 test "a dropped candidate's promotion is caught" {
-  var audit = Audit.new(pair)
+  var audit = audit_with([v2])
   audit.see_matches(v2, [0, 1])
+  audit.see_instruction(Entry { epoch: 1, fact: :withdrawal(v2) })
   audit.check_entry(node_with(v2, []), Entry { epoch: 1, fact: :dropped(v2) })
   expect audit.see_promotion(v2) fails :dropped_winner
+}
+
+test "a winner that was only staged for another epoch is caught" {
+  var audit = audit_with([v3])
+  audit.see_instruction(Entry { epoch: 2, fact: :staged(v2) })
+  audit.see_matches(v2, [0, 1])
+  expect audit.see_promotion(v2) fails :unstaged_winner
+}
+
+test "a drop that the operator didn't bring about is caught" {
+  var audit = audit_with([v2, v3])
+  node = Node.new(pair, 0)
+  expect audit.check_entry(node, Entry { epoch: 1, fact: :dropped(v2) }) succeeds
+  expect audit.check_entry(node, Entry { epoch: 1, fact: :dropped(v3) }) fails :needless_drop
 }
 
 test "a forgotten vote is caught" {
@@ -55,13 +80,14 @@ test "a forgotten vote is caught" {
 }
 
 test "a node that's left behind is caught" {
-  var audit = Audit.new(pair)
+  var audit = audit_with([v2])
   waiting = node_with(v2, [0])
   audit.see_matches(v2, [0])
   expect audit.check_settled(waiting) succeeds
 
   audit.see_matches(v2, [1])
   expect audit.check_settled(waiting) fails :stalled
+  expect audit.check_settled(Node.new(pair, 0)) fails :stalled  // It never heard of v2.
 
   audit.see_promotion(v2)
   expect audit.check_settled(Node.new(pair, 0)) fails :stalled

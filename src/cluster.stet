@@ -109,6 +109,7 @@ fn Machine.node(self) -> read Node {
 fn Cluster.instruct(edit self, entry: Entry, at: NodeId?) {
   claim if audit.has_objected() { fails Violation(_) }
 
+  @audit.see_instruction(entry)
   for id in 0..@machines.size {
     if at is none or at == id { @ask(id, :instruction(entry)) }
   }
