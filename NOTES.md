@@ -15,11 +15,12 @@
 ## Rules that must always hold
 1. No two nodes ever judge reports of the same epoch against different baselines, whatever crashes
    and whatever is lost. Nor does one node change its mind.
-2. No candidate is promoted until a quorum of different canaries has matched it, and a quorum is
-   always more than half of the canaries.
+2. No candidate is promoted until the operator has staged it for that epoch and a quorum of different
+   canaries has matched it, and a quorum is always more than half of the canaries.
 3. A report of an epoch that the node hasn't reached never passes. Any other verdict depends only on
    the measurement and that epoch's baseline.
-4. Once any node says that a candidate is dropped, no node ever promotes it.
+4. A node that has heard that a candidate was withdrawn or replaced casts no new vote for it, and no
+   other candidate is ever dropped. Once any node says that one is dropped, no node ever promotes it.
 5. A node that restarts remembers everything that it has told anyone.
 6. Once the faults stop, every node reaches the same epoch, and a candidate that a quorum matched is
    promoted, unless it was withdrawn or replaced.

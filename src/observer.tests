@@ -69,7 +69,8 @@ pub fn Observer.has_judged(self, epoch: Epoch, verdict: Verdict) -> Bool {
   @judgments.any(judgment => judgment.report.epoch == epoch and judgment.verdict == verdict)
 }
 
-// Rules 1 to 5 of NOTES.md.
+// No node has forgotten anything, each epoch has one baseline, and each promotion and verdict is
+// right.
 pub fn Observer.keeps_rules(self) -> Bool {
   not @has_forgotten
     and @baselines.all(a => @baselines.all(b => a.0 != b.0 or a.1 == b.1))
