@@ -89,9 +89,7 @@ pub proof fn no_later_vote(
   claim if journal.has(vote) { known.has(vote) }
 
   if journal.find(vote) is some(at) and at >= known.size {
-    prove every entry in known { journal[..at].has(entry) }
     prove is_called_off(journal[..at], epoch, candidate)
-    prove may_follow(fleet, fleet.home(canary), journal[..at], vote)
   }
 }
 
@@ -111,6 +109,5 @@ pub proof fn refusal_has_cause(
 
   if journal.find(refusal) is some(at) {
     prove may_follow(fleet, fleet.home(canary), journal[..at], refusal)
-    prove is_called_off(journal[..at], epoch, candidate)
   }
 }

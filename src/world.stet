@@ -140,7 +140,6 @@ pub proof fn the_operator_staged_it(world: World, node: Node, epoch: Epoch) {
 
   // Some canary voted for it, and that canary's home had seen it staged.
   votes = node.rounds[epoch].facts
-  count_range(range_list(0, world.fleet.canaries), canary => votes.has(:vote(canary, winner)))
   prove every canary in 0..world.fleet.canaries {
     if votes.has(:vote(canary, winner)) {
       world.instructions.has(Entry { epoch, fact: :staged(winner) })
@@ -212,6 +211,8 @@ pub proof fn called_off_in_time(world: World, node: Node, epoch: Epoch, candidat
 
   if node.winners.get(epoch - 1) == candidate {
     votes = node.rounds[epoch].facts
+
+    // The quorum would include a canary that was warned, and none of those can have voted.
     counts_overlap(
       canaries,
       canary => was_warned(world, canary, epoch, candidate),
@@ -247,10 +248,6 @@ pub proof fn dropped_for_cause(world: World, node: Node, epoch: Epoch, candidate
 
   // Some canary refused it, and that canary's home had heard why.
   refusals = node.rounds[epoch].facts
-  count_range(
-    range_list(0, world.fleet.canaries),
-    canary => refusals.has(:refusal(canary, candidate)),
-  )
   prove every canary in 0..world.fleet.canaries {
     if refusals.has(:refusal(canary, candidate)) {
       is_called_off(world.instructions, epoch, candidate)
