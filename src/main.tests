@@ -69,6 +69,20 @@ test "a withdrawal that every node is told of beats any later match" (seed: u8) 
   })
 }
 
+test "a withdrawal stops a build that was staged again at just one node" with scenarios {
+  actions = [
+    "stage v2 b2 epoch 1",
+    "stage v2 b2 epoch 1 at n3",
+    "withdraw v2",
+    "report c1 b2 epoch 1 at n1",
+    "report c2 b2 epoch 1 at n2",
+    "report c4 b2 epoch 1 at n1",
+  ]
+  with_tool(() => {
+    expect events_of(no_faults, actions).last() == "n3 is in epoch 0 with baseline v1 (a1)"
+  })
+}
+
 test "the run ends with what became of each candidate" with scenarios {
   actions = [
     "stage late a0 epoch 1",
