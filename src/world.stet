@@ -198,6 +198,27 @@ pub proof fn no_vote_once_called_off(
   )
 }
 
+// A withdrawal is enough by itself. Once a node has heard one, it casts no new vote for that
+// candidate or for any earlier one of its epoch, whichever stagings it has heard of.
+pub proof fn no_vote_once_withdrawn(
+  world: World,
+  home: Node,
+  node: Node,
+  epoch: Epoch,
+  canary: Canary,
+  withdrawn: Candidate,
+  candidate: Candidate,
+) {
+  require world.past.has(home), world.past.has(node), home.id == world.fleet.home(canary)
+  require knows(home.journal, epoch, :withdrawal(withdrawn))
+  require candidate == withdrawn or candidate.serial < withdrawn.serial
+  claim if knows(node.journal, epoch, :vote(canary, candidate)) {
+    knows(home.journal, epoch, :vote(canary, candidate))
+  }
+
+  no_vote_once_called_off(world, home, node, epoch, canary, candidate)
+}
+
 // A candidate is never promoted if it's called off in time, which is when too few canaries are left
 // to make a quorum.
 pub proof fn called_off_in_time(world: World, node: Node, epoch: Epoch, candidate: Candidate) {
