@@ -33,7 +33,8 @@
   unknown-epoch. Each report is judged once.
 - Epochs are promoted in order. A candidate for a later epoch waits, and one for an epoch that's
   already decided is passed over.
-- Withdrawing a candidate doesn't bring back the one that it replaced.
+- Withdrawing a candidate doesn't bring back the one that it replaced, even at a node that hears of
+  the withdrawal before the staging.
 - Only messages between nodes are lost. An instruction or a report waits for a node that's down.
 - A node that crashes by chance restarts within 30 ticks.
 - Each run starts a new fleet. The nodes' logs are in a temporary folder, which is removed when the

@@ -115,10 +115,13 @@ fn Round.may_refuse(self, canary: Canary, candidate: Candidate) -> Bool {
   not @facts.has(:vote(canary, candidate)) and @is_called_off(candidate)
 }
 
-// Whether the operator has withdrawn the candidate, or staged a later one.
+// Whether the operator has withdrawn the candidate, or staged a later one. A later one's withdrawal
+// shows that it was staged, and may get here first.
 fn Round.is_called_off(self, candidate: Candidate) -> Bool {
   @facts.has(:withdrawal(candidate))
-    or @facts.any(fact => fact is :staged(later) and later.serial > candidate.serial)
+    or @facts.any(
+      fact => fact is :staged(later) | :withdrawal(later) and later.serial > candidate.serial
+    )
 }
 
 // Whether the canary has voted for a candidate that may still win.
@@ -160,11 +163,10 @@ pub fn Round.proposals(self, is_next_epoch: Bool) -> List<Fact> {
   claim every fact in result { is_decided_by(@fleet, @node, fact) }
 
   staged = @facts.filter_map(fact => if fact is :staged(candidate) { candidate } else { none })
-  newest = staged.max_by(candidate => candidate.serial) else return []
   var proposals = List<Fact>()
   for candidate in staged {
     if @facts.has(:dropped(candidate)) { continue }
-    is_wanted = candidate == newest and not @facts.has(:withdrawal(candidate))
+    is_wanted = not @is_called_off(candidate)
     for canary in 0..@fleet.canaries {
       if not @is_home_of(canary) { continue }
       if not is_wanted {

@@ -22,7 +22,7 @@ test "a canary only votes for what was staged" {
 
 test "a candidate that's withdrawn or replaced gets no more votes" {
   var round = round_with([:staged(v2), :measured(0, "b2")])
-  expect round.record(each(Fact.withdrawal(v2), :staged(v3)))
+  expect round.record(each(Fact.withdrawal(v2), :staged(v3), :withdrawal(v3)))
   expect not round.allows(:vote(0, v2))
 }
 
@@ -33,9 +33,10 @@ test "a ballot is never taken back" {
 }
 
 test "a candidate can't be refused until it's withdrawn or replaced" {
-  var round = round_with([:staged(Candidate { ..v3, serial: 0 }), :staged(v2), :withdrawal(v3)])
+  earlier = Candidate { ..v3, serial: 0 }
+  var round = round_with([:staged(earlier), :staged(v2), :withdrawal(earlier)])
   expect not round.allows(:refusal(0, v2))
-  expect round.record(each(Fact.withdrawal(v2), :staged(v3)))
+  expect round.record(each(Fact.withdrawal(v2), :staged(v3), :withdrawal(v3)))
   expect round.allows(:refusal(0, v2))
 }
 
@@ -68,7 +69,7 @@ test "a node proposes votes for its own canaries, and only in the next epoch" {
 }
 
 test "a candidate that's withdrawn or replaced is refused" {
-  round = round_with([each(Fact.withdrawal(v2), :staged(v3)), :staged(v2)])
+  round = round_with([each(Fact.withdrawal(v2), :staged(v3), :withdrawal(v3)), :staged(v2)])
   proposals = round.proposals(each(true, false))
   expect proposals.has(:refusal(0, v2)) and proposals.has(:refusal(3, v2))
   expect not proposals.has(:vote(0, v2))

@@ -55,10 +55,11 @@ spec fn may_refuse(known: [Entry], epoch: Epoch, canary: Canary, candidate: Cand
   is_called_off(known, epoch, candidate) and not knows(known, epoch, :vote(canary, candidate))
 }
 
-// The candidate was withdrawn, or a later one was staged for its epoch.
+// The candidate was withdrawn, or there is word of a later one for its epoch.
 pub spec fn is_called_off(known: [Entry], epoch: Epoch, candidate: Candidate) -> Bool {
   knows(known, epoch, :withdrawal(candidate)) or any later: Candidate {
-    later.serial > candidate.serial and knows(known, epoch, :staged(later))
+    later.serial > candidate.serial
+      and (knows(known, epoch, :staged(later)) or knows(known, epoch, :withdrawal(later)))
   }
 }
 

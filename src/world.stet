@@ -262,7 +262,8 @@ spec fn was_warned(world: World, canary: Canary, epoch: Epoch, candidate: Candid
   }
 }
 
-// A candidate is only dropped if the operator withdrew it, or staged a later one for its epoch.
+// A candidate is only dropped if the operator withdrew it, or gave an instruction about a later one
+// for its epoch.
 pub proof fn dropped_for_cause(world: World, node: Node, epoch: Epoch, candidate: Candidate) {
   require world.past.has(node), holds(node.rounds, epoch, :dropped(candidate))
   claim is_called_off(world.instructions, epoch, candidate)
