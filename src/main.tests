@@ -111,6 +111,17 @@ test "the run ends with what became of each candidate" with scenarios {
   })
 }
 
+test "a withdrawal is too late if an earlier staging of the build was promoted" with scenarios {
+  matches = ["c1", "c2", "c3"].map(canary => "report {canary} b2 epoch 1").join("\n")
+  actions = ["stage v2 b2 epoch 1", matches, "wait 20", "stage v2 b2 epoch 1", "withdraw v2"]
+  with_tool(() => {
+    expect events_of(no_faults, actions).filter(event => event.starts_with("candidate")) == [
+      "candidate v2 (b2) for epoch 1: promoted",
+      "candidate v2 (b2) for epoch 1: promoted, as the withdrawal came too late",
+    ]
+  })
+}
+
 test "the first line's options replay a run, and its log" with scenarios {
   with_tool(() => {
     first = run_command("- --log --nodes 4 --loss 40 --crash 3", input: example)
