@@ -206,6 +206,46 @@ test "a made-up rollout keeps the rules, whatever the fleet and its faults" (
   })
 }
 
+// An operator stages and withdraws two builds for epoch 1 again and again, while canaries report.
+fn muddled_actions(take rng: random.Rng) -> List<Text> {
+  var actions = List<Text>(), staged = Set<Int>()
+  for _ in 0..rng.below(30) {
+    build = rng.between(2, 3)
+    at = if rng.chance(0.5) { "at n{rng.between(1, 3)}" } else { "" }
+    match rng.below(8) {
+      0..=1 => {
+        staged.add(build)
+        actions.push("stage v{build} {build} epoch 1 {at}")
+      }
+      2 => if staged.has(build) { actions.push("withdraw v{build} {at}") }
+      3..=5 => for canary in 1..=5 {
+        if rng.chance(0.7) { actions.push("report c{canary} {build} epoch 1 {at}") }
+      }
+      else => actions.push("wait {rng.below(20)}")
+    }
+  }
+
+  actions
+}
+
+test "the last word on a withdrawn build says whether it's the baseline" (seed: u64)
+    with scenarios {
+  set_time_limit(120s)
+  with_tool(() => {
+    events = events_of("--seed {seed}", muddled_actions(random.new(seed)))
+    for build in ["v2 (2)", "v3 (3)"] {
+      last_instruction =
+        events.last_where(event => event.starts_with("the operator") and event.contains(build))
+      if last_instruction is not some(line) or not line.contains("withdraws") { continue }
+
+      is_baseline = events.has("n1 is in epoch 1 with baseline {build}")
+      fate = if is_baseline { "promoted, as the withdrawal came too late" } else { "withdrawn" }
+      expect events.last_where(event => event.starts_with("candidate {build}"))
+        == "candidate {build} for epoch 1: {fate}"
+    }
+  })
+}
+
 test "a seed alone replays a made-up rollout" with scenarios {
   with_tool(() => {
     first = run_command("--seed 7 --log")
