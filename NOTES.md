@@ -35,6 +35,8 @@
   already decided is passed over.
 - Withdrawing a candidate doesn't bring back the one that it replaced, even at a node that hears of
   the withdrawal before the staging.
+- Each `stage` line makes a new candidate, even of the same build. If an earlier staging of that name
+  and digest wins the epoch, withdrawing the later one is reported as too late.
 - Only messages between nodes are lost. An instruction or a report waits for a node that's down.
 - A node that crashes by chance restarts within 30 ticks.
 - Each run starts a new fleet. The nodes' logs are in a temporary folder, which is removed when the

@@ -40,10 +40,14 @@ pub fn node_state(tick: Int, node: Node, is_up: Bool) {
 pub fn fate(tick: Int, node: Node, staging: Staging, was_withdrawn: Bool) {
   Staging { epoch, candidate } = staging
   winner = node.winners.get(epoch - 1)
-  outcome = if winner == candidate {
-    if was_withdrawn { "promoted, as the withdrawal came too late" } else { "promoted" }
-  } else if was_withdrawn {
-    "withdrawn"
+
+  // A withdrawal hasn't kept a build out if an earlier staging of it has won.
+  is_too_late =
+    winner is some(won) and won.baseline == candidate.baseline and won.serial <= candidate.serial
+  outcome = if was_withdrawn {
+    if is_too_late { "promoted, as the withdrawal came too late" } else { "withdrawn" }
+  } else if winner == candidate {
+    "promoted"
   } else if winner is some(other) {
     "passed over for {describe(other.baseline)}"
   } else if node.knows(Entry { epoch, fact: :dropped(candidate) }) {
