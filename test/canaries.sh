@@ -1,0 +1,16 @@
+#!/bin/sh
+# Runs fleets with very many canaries through the built program, $PROGRAM. It runs in an empty folder.
+set -eu
+
+export TMPDIR="$PWD"
+
+# Each run takes a few seconds of CPU. If each report's work grew with the fleet, it would take minutes.
+ulimit -t 60
+
+# The most canaries that the options allow, and just enough of them match.
+{
+  printf 'baseline v1 a1\nstage v2 b2 epoch 1\n'
+  seq 32768 | sed 's/.*/report c& b2 epoch 1/'
+} > largest.txt
+"$PROGRAM" largest.txt --seed 1 --canaries 65535 > out
+[ "$(grep -c ' is in epoch 1 with baseline v2 ' out)" = 3 ]
