@@ -14,3 +14,9 @@ ulimit -t 60
 } > largest.txt
 "$PROGRAM" largest.txt --seed 1 --canaries 65535 > out
 [ "$(grep -c ' is in epoch 1 with baseline v2 ' out)" = 3 ]
+
+# Made-up rollouts, which also have withdrawals, replacements, waiting epochs and restarts.
+for seed in 1 2 3; do
+  "$PROGRAM" --seed "$seed" --canaries 10000 > out
+  [ "$(grep -c ' is in epoch 3 ' out)" = 3 ]
+done
