@@ -139,10 +139,15 @@ pub fn Node.take_report(edit self, report: Report) -> Verdict {
   }
 
   verdict = @judge(report)
-  if report.device is :canary(canary) {
-    @learn([Entry { epoch: report.epoch, fact: :measured(canary, report.measurement) }])
+  :canary(canary) = report.device else return verdict
+  if not @record(Entry { epoch: report.epoch, fact: :measured(canary, report.measurement) }) {
+    return verdict
   }
 
+  // A measurement only bears on its own canary's ballot, unless that ends the election.
+  reached = @epoch()
+  _ = @decide(report.epoch, only: canary)
+  if @epoch() > reached { @decide_next_epochs() }
   verdict
 }
 
@@ -163,19 +168,24 @@ pub fn Node.learn(edit self, entries: [Entry]) {
     while @decide(epoch) {}
   }
 
-  // A promotion opens the next election, whose evidence may be here already.
-  if not changed.is_empty() {
-    while @decide(@epoch() + 1) {}
-  }
+  if not changed.is_empty() { @decide_next_epochs() }
+}
+
+// A promotion opens the next election, whose evidence may be here already.
+fn Node.decide_next_epochs(edit self) {
+  claim @grew_from(old self, [])
+  claim @winners.size >= old @winners.size
+
+  while @decide(@epoch() + 1) {}
 }
 
 // Returns whether it recorded anything, which may allow more.
-fn Node.decide(edit self, epoch: Epoch) -> Bool {
+fn Node.decide(edit self, epoch: Epoch, only: Canary? = none) -> Bool {
   claim @grew_from(old self, [])
   claim @winners.size >= old @winners.size
 
   round = @rounds.get(epoch) else return false
-  proposals = round.proposals(is_next_epoch: epoch == @epoch() + 1)
+  proposals = round.proposals(is_next_epoch: epoch == @epoch() + 1, only: only)
   var has_changed = false
   for fact in proposals {
     if @record(Entry { epoch, fact }) { has_changed = true }

@@ -1,3 +1,4 @@
+import random
 import ./samples { five_canaries, v1, v2, v3 }
 
 fn three_nodes() -> List<Node> { List.filled_by(3, id => Node.new(five_canaries, id)) }
@@ -142,4 +143,21 @@ test "a journal restores its node, unless it breaks the rules" {
 
   without_votes = journal.filter(entry => entry.fact is not :vote(_, _))
   expect Node.restore(five_canaries, 0, without_votes) is none
+}
+
+// A report takes a shortcut past the other canaries' ballots, which mustn't miss anything.
+test "a report leaves nothing undecided" (seed: u64) {
+  var rng = random.new(seed)
+  var node = Node.new(Fleet { ..five_canaries, nodes: rng.between(1, 2) }, 0)
+  for _ in 0..60 {
+    epoch = rng.between(1, 3)
+    candidate = if rng.chance(0.5) { v2 } else { v3 }
+    match rng.below(20) {
+      0..=2 => node.stage(epoch, candidate)
+      3 => node.withdraw(epoch, candidate)
+      else => node.hear_matches([rng.below(5)], epoch, candidate)
+    }
+
+    for open_epoch in 1..=3 { expect not node.decide(open_epoch) }
+  }
 }

@@ -25,7 +25,27 @@ pub type Round {
   pub readonly fleet: Fleet,
   pub readonly node: NodeId,
   pub readonly facts: Set<Fact>,
+
+  // These sum up the facts, so that no check has to go through every canary's.
+  staged: List<Candidate> = [],
+  newest_serial: Size = 0,  // Of any candidate that was staged or withdrawn.
+  vote_counts: Map<Candidate, Int> = Map(),
+  refusal_counts: Map<Candidate, Int> = Map(),
 }
+  claim every candidate: Candidate { @staged.has(candidate) == @facts.has(:staged(candidate)) }
+  claim every candidate: Candidate {
+    if is_named(@facts, candidate) { candidate.serial <= @newest_serial }
+  }
+  claim @newest_serial == 0 or any candidate: Candidate {
+    is_named(@facts, candidate) and candidate.serial == @newest_serial
+  }
+  claim every candidate: Candidate {
+    (@vote_counts.get(candidate) else 0) == vote_count(@fleet, @facts, candidate)
+  }
+  claim every candidate: Candidate {
+    (@refusal_counts.get(candidate) else 0) == refusal_count(@fleet, @facts, candidate)
+  }
+
   // The node only votes for a staged candidate that the canary matched, and never also refuses it.
   claim every canary: Canary, candidate: Candidate {
     if @fleet.home(canary) == @node and @facts.has(:vote(canary, candidate)) {
@@ -53,6 +73,11 @@ pub type Round {
       refusal_count(@fleet, @facts, candidate) > @fleet.canaries - @fleet.quorum
     }
   }
+
+// Whether one of the operator's instructions is about this candidate.
+spec fn is_named(facts: Set<Fact>, candidate: Candidate) -> Bool {
+  facts.has(:staged(candidate)) or facts.has(:withdrawal(candidate))
+}
 
 pub spec fn vote_count(fleet: Fleet, facts: Set<Fact>, candidate: Candidate) -> Int {
   range_list(0, fleet.canaries).count(canary => facts.has(:vote(canary, candidate)))
@@ -88,6 +113,33 @@ pub fn Round.record(edit self, fact: Fact) -> Bool {
 
   if @facts.has(fact) or not @allows(fact) { return false }
   @facts.add(fact)
+  match fact {
+    :staged(candidate) => {
+      @staged.push(candidate)
+      @newest_serial = max(@newest_serial, candidate.serial)
+    }
+    :withdrawal(candidate) => @newest_serial = max(@newest_serial, candidate.serial)
+    :vote(canary, candidate) => if canary < @fleet.canaries {
+      @vote_counts.increment(candidate)
+      proof count_differs_at(
+        range_list(0, @fleet.canaries),
+        canary,
+        c => @facts.has(:vote(c, candidate)),
+        c => (old @facts).has(:vote(c, candidate)),
+      )
+    }
+    :refusal(canary, candidate) => if canary < @fleet.canaries {
+      @refusal_counts.increment(candidate)
+      proof count_differs_at(
+        range_list(0, @fleet.canaries),
+        canary,
+        c => @facts.has(:refusal(c, candidate)),
+        c => (old @facts).has(:refusal(c, candidate)),
+      )
+    }
+    :measured(_, _) | :dropped(_) | :promoted(_) => {}
+  }
+
   true
 }
 
@@ -118,56 +170,38 @@ fn Round.may_refuse(self, canary: Canary, candidate: Candidate) -> Bool {
 // Whether the operator has withdrawn the candidate, or staged a later one. A later one's withdrawal
 // shows that it was staged, and may get here first.
 fn Round.is_called_off(self, candidate: Candidate) -> Bool {
-  @facts.has(:withdrawal(candidate))
-    or @facts.any(
-      fact => fact is :staged(later) | :withdrawal(later) and later.serial > candidate.serial
-    )
+  candidate.serial < @newest_serial or @facts.has(:withdrawal(candidate))
 }
 
-// Whether the canary has voted for a candidate that may still win.
+// Whether one of this node's canaries has voted for a candidate that may still win.
 fn Round.has_live_vote(self, canary: Canary) -> Bool {
-  @facts.any(
-    fact => fact is :vote(voter, held) and voter == canary and not @facts.has(:dropped(held))
-  )
+  @staged.any(held => @facts.has(:vote(canary, held)) and not @facts.has(:dropped(held)))
 }
 
 pub fn Round.votes(self, candidate: Candidate) -> Int {
   claim result == vote_count(@fleet, @facts, candidate)
 
-  var count = 0
-  for canary in 0..@fleet.canaries {
-    invariant count == range_list(0, canary).count(c => @facts.has(:vote(c, candidate)))
-
-    if @facts.has(:vote(canary, candidate)) { count += 1 }
-  }
-
-  count
+  @vote_counts.get(candidate) else 0
 }
 
 fn Round.refusals(self, candidate: Candidate) -> Int {
   claim result == refusal_count(@fleet, @facts, candidate)
 
-  var count = 0
-  for canary in 0..@fleet.canaries {
-    invariant count == range_list(0, canary).count(c => @facts.has(:refusal(c, candidate)))
-
-    if @facts.has(:refusal(canary, candidate)) { count += 1 }
-  }
-
-  count
+  @refusal_counts.get(candidate) else 0
 }
 
 // What the node would like to record next. `record` turns down whatever isn't allowed yet, so a
-// mistake here could stall an election, but couldn't give it two winners or a wrong one.
-pub fn Round.proposals(self, is_next_epoch: Bool) -> List<Fact> {
+// mistake here could stall an election, but couldn't give it two winners or a wrong one. With
+// `only`, it leaves out the ballots of every other canary.
+pub fn Round.proposals(self, is_next_epoch: Bool, only: Canary? = none) -> List<Fact> {
   claim every fact in result { is_decided_by(@fleet, @node, fact) }
 
-  staged = @facts.filter_map(fact => if fact is :staged(candidate) { candidate } else { none })
+  (first, end) = if only is some(canary) { (canary, canary + 1) } else { (0, @fleet.canaries) }
   var proposals = List<Fact>()
-  for candidate in staged {
+  for candidate in @staged {
     if @facts.has(:dropped(candidate)) { continue }
     is_wanted = not @is_called_off(candidate)
-    for canary in 0..@fleet.canaries {
+    for canary in first..end {
       if not @is_home_of(canary) { continue }
       if not is_wanted {
         proposals.push(:refusal(canary, candidate))
