@@ -21,6 +21,15 @@ pub table DiskProblem | message: LogLine {
 pub unique type Collector { pub readonly node: Node, log: wal.BlockingLog, saved_count: Size }
   claim @saved_count <= @node.journal.size
 
+  // Entries only count as saved once the log has taken a record of just those entries. A report may
+  // save twice, and has its own claim.
+  claim every method except [take_report] {
+    @saved_count == old @saved_count
+      or (@is_saved() and any wal.BlockingLog.append(_, record) returned _ {
+        record == bytes.encode(Step { entries: @node.journal[old @saved_count..] })
+      })
+  }
+
 // Everything that the node knows has been appended to its log.
 spec fn Collector.is_saved(self) -> Bool { @saved_count == @node.journal.size }
 
@@ -45,6 +54,19 @@ pub fn Collector.open(folder: Path, fleet: Fleet, id: NodeId) -> Collector {
 
 pub fn Collector.take_report(edit self, report: Report) -> Verdict {
   claim if succeeds { @is_saved() and result == (old @node).judge(report) }
+
+  // The log has taken what was left over from earlier steps, and what this one added.
+  claim if succeeds and not (old self).is_saved() {
+    any wal.BlockingLog.append(_, record) returned _ {
+      record == bytes.encode(Step { entries: (old @node).journal[old @saved_count..] })
+    }
+  }
+
+  claim if succeeds and @node.journal.size > (old @node).journal.size {
+    any wal.BlockingLog.append(_, record) returned _ {
+      record == bytes.encode(Step { entries: @node.journal[(old @node).journal.size..] })
+    }
+  }
 
   @save()  // An earlier step may have failed to.
   baseline = @node.baseline(report.epoch)
@@ -88,12 +110,6 @@ pub fn Collector.gossip(edit self) -> Message {
 fn Collector.save(edit self) {
   claim identical(@node, old @node)
   claim if succeeds { @is_saved() }
-
-  // Entries only count as saved once the log has taken a record of just those entries.
-  claim @saved_count == old @saved_count
-    or (@is_saved() and any wal.BlockingLog.append(_, record) returned _ {
-      record == bytes.encode(Step { entries: @node.journal[old @saved_count..] })
-    })
 
   entries = @node.journal[@saved_count..]
   if entries.is_empty() { return }
