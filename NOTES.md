@@ -10,7 +10,16 @@
 - **What if two candidates are staged for one epoch?** They could split the canaries so that neither
   wins. So the later one replaces the earlier, just as if the earlier had been withdrawn.
 - **Does a match expire?** It doesn't. A canary's match counts for that digest and that epoch, even
-  if it came before the candidate was staged, or the canary reports something else afterward.
+  if it came before the candidate was staged, or the canary reports something else afterward. So
+  a build can be promoted though every canary has since left it, and a withdrawn build that's staged
+  again needs no new reports. Counting only a canary's latest report would stop some of these, but a
+  vote that's already cast can't be taken back.
+- **Should one node that's down hold up an election?** It can, since only a canary's home casts its
+  ballots. With n1 down, c1 to c4 can all match at other nodes, and nothing is promoted until n1 is
+  back. A withdrawal, and the fix that follows it, can wait in the same way. Letting another node
+  stand in would need the nodes to agree on each ballot first.
+- **What if one name is staged for two epochs?** `withdraw` only takes the latest staging, so the
+  other can still be promoted. It could withdraw both, or be made to name the epoch.
 
 ## Rules that must always hold
 1. No two nodes ever judge reports of the same epoch against different baselines, whatever crashes

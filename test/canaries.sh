@@ -1,10 +1,10 @@
 #!/bin/sh
-# Runs fleets with very many canaries through the built program, $PROGRAM. It runs in an empty folder.
+# Runs fleets with many canaries through the built program, $PROGRAM. It runs in an empty folder.
 set -eu
 
 export TMPDIR="$PWD"
 
-# Each run takes a few seconds of CPU. If each report's work grew with the fleet, it would take minutes.
+# Each run takes a few seconds of CPU. It takes minutes if a report's work grows with the fleet.
 ulimit -t 60
 
 # The most canaries that the options allow, and just enough of them match.
