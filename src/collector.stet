@@ -127,6 +127,8 @@ fn Collector.log_entry(self, entry: Entry) {
     :vote(canary, candidate) => @log_ballot("voted", entry.epoch, canary, candidate)
     :refusal(canary, candidate) => @log_ballot("refused", entry.epoch, canary, candidate)
     :measured(_, _) => {}  // The node that judged the report has logged it.
+    :ban(:retirement(epoch)) => @log_event("retirement", epoch, [])
+    :ban(:revocation(digest)) => @log_event("revocation", none, [("digest", "{digest}")])
   }
 }
 
@@ -138,10 +140,14 @@ fn Collector.log_ballot(self, event: LogLine, epoch: Epoch, canary: Canary, cand
   @log_event(event, epoch, fields)
 }
 
-fn Collector.log_event(self, event: LogLine, epoch: Epoch, fields: [(LogLine, LogLine)]) {
+fn Collector.log_event(self, event: LogLine, epoch: Epoch?, fields: [(LogLine, LogLine)]) {
   var all: List<(LogLine, LogLine)> = [("node", "{node_name(@node.id)}")]
   all.extend(fields)
-  logging.log(:info, event, all, [("epoch", epoch)])
+  if epoch is some(number) {
+    logging.log(:info, event, all, [("epoch", number)])
+  } else {
+    logging.info(event, all)
+  }
 }
 
 fn fields_of(candidate: Candidate) -> List<(LogLine, LogLine)> {

@@ -1,5 +1,6 @@
 import sim
 import system { FakeDisk, FakeLog }
+import ./node { ban_entry }
 import ./samples { five_canaries, match_of, v1, v2, v3 }
 
 const lone_node = Fleet { nodes: 1, canaries: 1, quorum: 1, first_baseline: v1 }
@@ -82,4 +83,21 @@ test "each event is logged once, with its node" {
     `info: promoted node="n1" candidate="v3" digest="c3" epoch=1`,
     `info: judged node="n1" device="c1" measured="c3" verdict="pass" baseline="v3" epoch=1`,
   ]
+}
+
+test "bans survive a power failure, and are logged just when they're first heard" {
+  entries = [ban_entry(:retirement(7)), ban_entry(:revocation("b2"))]
+  _ = vote_for_v2(lone_node)
+  for _ in 0..2 {
+    var collector = Collector.open("data", lone_node, 0)
+    collector.learn(entries[0])
+    _ = collector.receive(Message { from: 1, reached: 1, entries })
+  }
+
+  Disk.restart(each(0..9))
+  restarted = Collector.open("data", lone_node, 0)
+  expect restarted.node.retired_through() == 0
+  expect restarted.node.judge(match_of(0, v2)) == :revoked
+  expect Log.lines.filter(line => line.starts_with("info: re"))
+    == [`info: retirement node="n1" epoch=7`, `info: revocation node="n1" digest="b2"`]
 }

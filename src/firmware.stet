@@ -9,6 +9,8 @@ pub table Verdict | word: Str {
   pass            | "pass"
   drift           | "drift"
   unknown_epoch   | "unknown-epoch"
+  retired         | "retired"
+  revoked         | "revoked"
 }
 
 // Reads a digest in either case.

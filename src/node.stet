@@ -1,11 +1,14 @@
 // The rules that each collector node follows, with no disk, network or clock.
+import ./bans { Ban, Bans }
 import ./firmware { Baseline, Digest, Verdict }
 import ./fleet { Canary, Epoch, Fleet, NodeId, canary_name }
 import ./round { Candidate, Fact, Round, is_decided_by }
 import ./rules { is_lawful, may_follow, promotion_count }
 
-// A fact from the election for `epoch`.
+// A fact from the election for `epoch`. Bans are filed under epoch 0, which has no election.
 pub data Entry { epoch: Epoch, fact: Fact }
+
+pub fn ban_entry(ban: Ban) -> Entry { Entry { epoch: 0, fact: :ban(ban) } }
 
 // `reached` is the sender's epoch, which tells the receiver what notices the sender lacks.
 pub data Message { from: NodeId, reached: Epoch, entries: List<Entry> }
@@ -26,10 +29,17 @@ pub type Node {
   pub readonly journal: List<Entry> = [],  // All that the node knows, in the order it learned it.
   pub readonly winners: List<Candidate> = [],  // Those of epoch 1, epoch 2 and so on.
   pub readonly rounds: Map<Epoch, Round> = Map(),
+  pub readonly bans: Bans = Bans.new(),
 }
   claim every _, round in @rounds { round.fleet == @fleet and round.node == @id }
+  claim every epoch: Epoch, ban: Ban { not holds(@rounds, epoch, :ban(ban)) }
   claim every entry: Entry {
-    @journal.has(entry) == holds(@rounds, entry.epoch, entry.fact)
+    @journal.has(entry)
+      == if entry.fact is :ban(ban) {
+        entry.epoch == 0 and @bans.heard.has(ban)
+      } else {
+        holds(@rounds, entry.epoch, entry.fact)
+      }
   }
 
   // The winners are exactly the promotions that it knows of.
@@ -62,10 +72,14 @@ pub spec fn Node.grew_from(self, before: Node, heard: [Entry]) -> Bool {
 // The node has taken in each of the operator's instructions among these, unless it came too late.
 pub spec fn Node.has_heard(self, entries: [Entry]) -> Bool {
   every entry in entries {
-    if entry.fact is :staged(_) | :withdrawal(_) and entry.epoch > @winners.size {
-      @journal.has(entry)
-    }
+    if is_timely_instruction(entry, @winners.size) { @journal.has(entry) }
   }
+}
+
+// It's never too late for a ban.
+spec fn is_timely_instruction(entry: Entry, reached: Int) -> Bool {
+  (entry.fact is :staged(_) | :withdrawal(_) and entry.epoch > reached)
+    or (entry.fact is :ban(_) and entry.epoch == 0)
 }
 
 pub fn Node.new(fleet: Fleet, id: NodeId) -> Node {
@@ -105,6 +119,7 @@ pub proof fn own_journal_restores(node: Node) {
 pub fn Node.epoch(self) -> Epoch { @winners.size }
 
 pub fn Node.knows(self, entry: Entry) -> Bool {
+  if entry.fact is :ban(ban) { return entry.epoch == 0 and @bans.heard.has(ban) }
   @rounds.get(entry.epoch) is some(round) and round.facts.has(entry.fact)
 }
 
@@ -119,13 +134,19 @@ pub fn Node.baseline(self, epoch: Epoch) -> Baseline? {
   if epoch == 0 { @fleet.first_baseline } else { @winners.get(epoch - 1)?.baseline }
 }
 
+// The highest epoch that's retired here. So is every earlier one.
+pub fn Node.retired_through(self) -> Epoch? { @bans.retired_through(@epoch()) }
+
 pub fn Node.judge(self, report: Report) -> Verdict {
   claim (result is :unknown_epoch) == (report.epoch > @epoch())
-  claim (result is :pass)
+  claim (result is :pass | :retired | :revoked)
     == (@baseline(report.epoch) is some(baseline) and baseline.digest == report.measurement)
 
   baseline = @baseline(report.epoch) else return :unknown_epoch
-  firmware.compare(report.measurement, baseline)
+  verdict = firmware.compare(report.measurement, baseline)
+  if verdict is not :pass { return verdict }
+  if @bans.is_revoked(report.measurement) { return :revoked }
+  if @retired_through() is some(highest) and report.epoch <= highest { :retired } else { :pass }
 }
 
 // Judges a report. If it's a canary's, it also counts toward the epoch that it's tagged with.
@@ -161,7 +182,7 @@ pub fn Node.learn(edit self, entries: [Entry]) {
     // The prover can do without this, but takes far longer.
     invariant @grew_from(old self, entries) and @has_heard(entries[..at])
 
-    if @record(entry) { changed.add(entry.epoch) }
+    if @record(entry) and entry.fact is not :ban(_) { changed.add(entry.epoch) }
   }
 
   for epoch in changed {
@@ -199,12 +220,16 @@ fn Node.decide(edit self, epoch: Epoch, only: Canary? = none) -> Bool {
 fn Node.record(edit self, entry: Entry) -> Bool {
   claim @fleet == old @fleet and @id == old @id
   claim @winners.size >= old @winners.size
-  claim if entry.fact is :staged(_) | :withdrawal(_) and entry.epoch > @winners.size {
-    @journal.has(entry)
-  }
+  claim if is_timely_instruction(entry, @winners.size) { @journal.has(entry) }
 
   claim result == may_follow(@fleet, @id, old @journal, entry)
   claim @journal == if result { old @journal + [entry] } else { old @journal }
+
+  if entry.fact is :ban(ban) {
+    if entry.epoch != 0 or not @bans.add(ban) { return false }
+    @journal.push(entry)
+    return true
+  }
 
   if entry.epoch <= @epoch() { return false }
   if entry.fact is :promoted(_) and entry.epoch != @epoch() + 1 { return false }
@@ -217,13 +242,14 @@ fn Node.record(edit self, entry: Entry) -> Bool {
   true
 }
 
-// All that the node knows of the open elections. It's sent again and again, so nothing has to be
-// acknowledged, and a restart has no conversation to resume.
+// Every ban, and all that the node knows of the open elections. It's sent again and again, so
+// nothing has to be acknowledged, and a restart has no conversation to resume.
 pub fn Node.gossip(self) -> Message {
   claim result.from == @id
   claim every entry in result.entries { @journal.has(entry) }
 
   var entries = List<Entry>()
+  for ban in @bans.heard { entries.push(ban_entry(ban)) }
   for epoch, round in @rounds {
     if epoch <= @epoch() { continue }
     for fact in round.facts { entries.push(Entry { epoch, fact }) }

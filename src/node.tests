@@ -11,6 +11,8 @@ fn Node.withdraw(edit self, epoch: Epoch, candidate: Candidate) {
   @learn([Entry { epoch, fact: :withdrawal(candidate) }])
 }
 
+fn Node.ban(edit self, ban: Ban) { @learn([ban_entry(ban)]) }
+
 fn Node.hear_matches(edit self, canaries: [Canary], epoch: Epoch, candidate: Candidate) {
   for canary in canaries {
     _ = @take_report(Report {
@@ -160,4 +162,66 @@ test "a report leaves nothing undecided" (seed: u64) {
 
     for open_epoch in 1..=3 { expect not node.decide(open_epoch) }
   }
+}
+
+// A fleet's only node, which has promoted these in turn.
+fn node_after(winners: [Candidate]) -> Node {
+  var node = Node.new(Fleet { ..five_canaries, nodes: 1 }, 0)
+  for winner in winners { node.promote(winner) }
+  node
+}
+
+fn Node.promote(edit self, candidate: Candidate) {
+  epoch = @epoch() + 1
+  @stage(epoch, candidate)
+  @hear_matches([0, 1, 2], epoch, candidate)
+  expect @epoch() == epoch
+}
+
+test "an epoch is only retired once the node has left it" {
+  var node = node_after([])
+  node.ban(:retirement(1))
+  expect node.judge(report_of(0, "a1")) == :pass
+
+  node.promote(v2)
+  expect node.judge(report_of(0, "a1")) == :retired
+  expect node.judge(report_of(0, "b2")) == :drift
+  expect node.judge(report_of(1, "b2")) == :pass
+
+  // The same digest is good in a later epoch.
+  for winner in [v2, v3] {
+    node.promote(winner)
+    expect node.judge(report_of(1, "b2")) == :retired
+    expect node.judge(report_of(2, "b2")) == :pass
+  }
+}
+
+test "a revocation only changes what would have passed, and comes before a retirement" {
+  var node = node_after([v2, v3, v2])
+  node.ban(:retirement(1))
+  node.ban(:revocation("b2"))
+  expect [0, 1, 2, 3, 4].map(epoch => node.judge(report_of(epoch, "b2")))
+    == [:drift, :revoked, :drift, :revoked, :unknown_epoch]
+  expect node.judge(report_of(2, "c3")) == :pass
+  expect node.winners == [v2, v3, v2]
+}
+
+test "a ban spreads when no election is open, is only kept once, and needs no answer" {
+  ban = each(Ban.retirement(0), :revocation("b2"))
+  var nodes = three_nodes()
+  nodes[0].stage(1, v2)
+  nodes[0].hear_matches([0, 1, 2], 1, v2)
+  talk(edit nodes)
+  journal = nodes[2].journal
+
+  nodes[0].ban(ban)
+  for from in 0..2 {
+    message = nodes[from].gossip()
+    expect nodes[from + 1].receive(message) is none
+  }
+
+  expect nodes[2].knows(ban_entry(ban))
+  nodes[2].ban(ban)
+  talk(edit nodes)
+  expect nodes[2].journal == journal + [ban_entry(ban)]
 }

@@ -4,6 +4,7 @@
 // never takes it back. A quorum of votes promotes the candidate. So many refusals that a quorum is
 // out of reach drop it. A canary that has voted can't vote for another candidate until the first is
 // dropped, and any two quorums share a canary, so at most one candidate wins.
+import ./bans { Ban }
 import ./firmware { Baseline, Digest }
 import ./fleet { Canary, Fleet, NodeId }
 
@@ -19,6 +20,7 @@ pub type Fact =
   | refusal(Canary, Candidate)
   | dropped(Candidate)
   | promoted(Candidate)
+  | ban(Ban)  // The node keeps these itself, and no Round takes one.
 
 // The facts are kept in the order they were recorded, so each comes after its evidence.
 pub type Round {
@@ -92,7 +94,7 @@ pub spec fn is_decided_by(fleet: Fleet, node: NodeId, fact: Fact) -> Bool {
   match fact {
     :vote(canary, _) | :refusal(canary, _) => fleet.home(canary) == node
     :dropped(_) | :promoted(_) => true
-    :staged(_) | :withdrawal(_) | :measured(_, _) => false
+    :staged(_) | :withdrawal(_) | :measured(_, _) | :ban(_) => false
   }
 }
 
@@ -137,7 +139,7 @@ pub fn Round.record(edit self, fact: Fact) -> Bool {
         c => (old @facts).has(:refusal(c, candidate)),
       )
     }
-    :measured(_, _) | :dropped(_) | :promoted(_) => {}
+    :measured(_, _) | :dropped(_) | :promoted(_) | :ban(_) => {}
   }
 
   true
@@ -150,6 +152,7 @@ pub fn Round.allows(self, fact: Fact) -> Bool {
     :refusal(canary, candidate) => not @is_home_of(canary) or @may_refuse(canary, candidate)
     :dropped(candidate) => @refusals(candidate) > @fleet.canaries - @fleet.quorum
     :promoted(candidate) => @votes(candidate) >= @fleet.quorum
+    :ban(_) => false
   }
 }
 

@@ -13,6 +13,7 @@ pub spec fn is_lawful(fleet: Fleet, id: NodeId, journal: [Entry]) -> Bool {
 pub spec fn may_follow(fleet: Fleet, id: NodeId, known: [Entry], entry: Entry) -> Bool {
   opaque
 
+  if entry.fact is :ban(_) { return entry.epoch == 0 and not known.has(entry) }
   entry.epoch > promotion_count(known)
     and (entry.fact is not :promoted(_) or entry.epoch == promotion_count(known) + 1)
     and not known.has(entry)
@@ -38,6 +39,7 @@ spec fn has_grounds(fleet: Fleet, id: NodeId, known: [Entry], epoch: Epoch, fact
     :promoted(candidate) => range_list(0, fleet.canaries)
         .count(canary => knows(known, epoch, :vote(canary, candidate)))
       >= fleet.quorum
+    :ban(_) => false
   }
 }
 

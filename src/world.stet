@@ -1,9 +1,10 @@
 // Everything that could happen to a fleet of real Nodes, for the proofs at the end of this file and
 // for tests. The command doesn't use it. Its methods may be called in any order, and a message that
 // was ever sent may reach any node, at any time, any number of times, or never.
+import ./bans { Ban }
 import ./firmware { Baseline }
 import ./fleet { Canary, Epoch, Fleet, NodeId }
-import ./node { Entry, Message, Node, Report, holds }
+import ./node { Entry, Message, Node, Report, ban_entry, holds }
 import ./round { Candidate }
 import ./rules { is_called_off, knows }
 
@@ -12,7 +13,7 @@ pub type World {
   pub readonly nodes: List<Node>,
   pub readonly past: List<Node>,  // Every state that any node has been in, up to now.
   pub readonly sent: List<Message> = [],
-  pub readonly instructions: List<Entry> = [],  // The operator's stagings and withdrawals.
+  pub readonly instructions: List<Entry> = [],  // The operator's stagings, withdrawals and bans.
   pub readonly reports: List<Report> = [],
 }
   claim @nodes.size == @fleet.nodes
@@ -52,7 +53,7 @@ spec fn are_genuine(
         nodes.get(fleet.home(canary)) is some(home) and home.journal.has(entry)
       :measured(canary, measurement) =>
         reports.has(Report { device: :canary(canary), epoch: entry.epoch, measurement })
-      :staged(_) | :withdrawal(_) => instructions.has(entry)
+      :staged(_) | :withdrawal(_) | :ban(_) => instructions.has(entry)
       :dropped(_) | :promoted(_) => true  // Each node counts the ballots for itself.
     }
   }
@@ -72,6 +73,13 @@ pub fn World.stage(edit self, id: NodeId, epoch: Epoch, candidate: Candidate) {
 
 pub fn World.withdraw(edit self, id: NodeId, epoch: Epoch, candidate: Candidate) {
   entry = Entry { epoch, fact: :withdrawal(candidate) }
+  @instructions.push(entry)
+  @nodes[id].learn([entry])
+  @past.push(@nodes[id])
+}
+
+pub fn World.ban(edit self, id: NodeId, ban: Ban) {
+  entry = ban_entry(ban)
   @instructions.push(entry)
   @nodes[id].learn([entry])
   @past.push(@nodes[id])
@@ -101,13 +109,16 @@ pub fn World.crash_and_restart(edit self, id: NodeId) {
   @past.push(@nodes[id])
 }
 
-// No two nodes, at any two moments, have different baselines for one epoch, or judge it
-// differently.
+// No two nodes, at any two moments, have different baselines for one epoch, or differ on what's
+// drift. If their verdicts differ at all, it's because one of them goes by a ban.
 pub proof fn one_baseline_for_each_epoch(world: World, a: Node, b: Node, report: Report) {
   require world.past.has(a), world.past.has(b), report.epoch <= a.epoch(), report.epoch <= b.epoch()
   claim a.baseline(report.epoch) is not none
     and a.baseline(report.epoch) == b.baseline(report.epoch)
+  claim (a.judge(report) is :drift) == (b.judge(report) is :drift)
   claim a.judge(report) == b.judge(report)
+    or a.judge(report) is :retired | :revoked
+    or b.judge(report) is :retired | :revoked
 
   if report.epoch > 0 {
     one_winner(world, a, b, report.epoch, a.winners[report.epoch - 1], b.winners[report.epoch - 1])
