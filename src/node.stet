@@ -182,7 +182,12 @@ pub fn Node.learn(edit self, entries: [Entry]) {
     // The prover can do without this, but takes far longer.
     invariant @grew_from(old self, entries) and @has_heard(entries[..at])
 
-    if @record(entry) and entry.fact is not :ban(_) { changed.add(entry.epoch) }
+    if not @record(entry) { continue }
+    match entry.fact {
+      :ban(:revocation(digest)) => changed.extend(@open_elections_with(digest))
+      :ban(:retirement(_)) => {}
+      else => changed.add(entry.epoch)
+    }
   }
 
   for epoch in changed {
@@ -190,6 +195,10 @@ pub fn Node.learn(edit self, entries: [Entry]) {
   }
 
   if not changed.is_empty() { @decide_next_epochs() }
+}
+
+fn Node.open_elections_with(self, digest: Digest) -> List<Epoch> {
+  @rounds.keys().filter(epoch => epoch > @epoch() and @rounds[epoch].has_staged(digest))
 }
 
 // A promotion opens the next election, whose evidence may be here already.
@@ -206,7 +215,7 @@ fn Node.decide(edit self, epoch: Epoch, only: Canary? = none) -> Bool {
   claim @winners.size >= old @winners.size
 
   round = @rounds.get(epoch) else return false
-  proposals = round.proposals(is_next_epoch: epoch == @epoch() + 1, only: only)
+  proposals = round.proposals(@bans, is_next_epoch: epoch == @epoch() + 1, only: only)
   var has_changed = false
   for fact in proposals {
     if @record(Entry { epoch, fact }) { has_changed = true }
@@ -235,8 +244,8 @@ fn Node.record(edit self, entry: Entry) -> Bool {
   if entry.fact is :promoted(_) and entry.epoch != @epoch() + 1 { return false }
 
   edit round = @rounds.get_or_insert_by(entry.epoch, () => Round.new(@fleet, @id))
-  proof rules.round_agrees(round, @journal, entry.epoch, entry.fact)
-  if not round.record(entry.fact) { return false }
+  proof rules.round_agrees(round, @bans, @journal, entry.epoch, entry.fact)
+  if not round.record(entry.fact, @bans) { return false }
   @journal.push(entry)
   if entry.fact is :promoted(winner) { @winners.push(winner) }
   true

@@ -157,6 +157,7 @@ test "a report leaves nothing undecided" (seed: u64) {
     match rng.below(20) {
       0..=2 => node.stage(epoch, candidate)
       3 => node.withdraw(epoch, candidate)
+      4 if rng.chance(0.2) => node.ban(:revocation(candidate.baseline.digest))
       else => node.hear_matches([rng.below(5)], epoch, candidate)
     }
 
@@ -224,4 +225,52 @@ test "a ban spreads when no election is open, is only kept once, and needs no an
   nodes[2].ban(ban)
   talk(edit nodes)
   expect nodes[2].journal == journal + [ban_entry(ban)]
+}
+
+test "a revocation drops its candidates in every epoch at once, whenever they're staged" {
+  hotfix = Candidate { serial: 5, baseline: Baseline { name: "hotfix", digest: "b2" } }
+  var node = node_after([])
+  is_revoked_first = each(true, false)
+  if is_revoked_first { node.ban(:revocation("b2")) }
+  node.stage(1, v2)
+  node.stage(2, v3)
+  node.stage(3, hotfix)
+  if not is_revoked_first { node.ban(:revocation("b2")) }
+  expect node.journal.filter(entry => entry.fact is :dropped(_))
+    == [Entry { epoch: 1, fact: :dropped(v2) }, Entry { epoch: 3, fact: :dropped(hotfix) }]
+}
+
+test "a revoked candidate still replaces an earlier one" {
+  var node = node_after([])
+  node.ban(:revocation("c3"))
+  node.stage(1, v2)
+  node.stage(1, v3)
+  node.hear_matches([0, 1, 2], 1, each(v2, v3))
+  expect node.epoch() == 0 and node.knows(Entry { epoch: 1, fact: :dropped(v2) })
+}
+
+test "a revocation beats a match that comes in the same message" {
+  var node = Node.new(five_canaries, 0)
+  var entries = [Fact.staged(v2), :measured(0, "b2")].map(fact => Entry { epoch: 1, fact })
+  entries.insert(each(0..=2), ban_entry(:revocation("b2")))
+  expect node.receive(Message { from: 1, reached: 0, entries }) is none
+  expect node.knows(Entry { epoch: 1, fact: :refusal(0, v2) })
+}
+
+test "a quorum that voted first outlasts a revocation, and a good build can follow" {
+  var nodes = three_nodes()
+  for id in 0..3 {
+    nodes[id].stage(1, v2)
+    nodes[id].hear_matches([id], 1, v2)
+    nodes[id].ban(:revocation("b2"))
+  }
+
+  talk(edit nodes)
+  expect nodes.all(node => node.winners == [v2] and node.judge(report_of(1, "b2")) == :revoked)
+  expect Node.restore(five_canaries, 0, nodes[0].journal) == nodes[0]
+
+  nodes[0].stage(2, v3)
+  nodes[0].hear_matches([0, 1, 2], 2, v3)
+  talk(edit nodes)
+  expect nodes.all(node => node.judge(report_of(2, "c3")) == :pass)
 }

@@ -4,7 +4,7 @@
 // never takes it back. A quorum of votes promotes the candidate. So many refusals that a quorum is
 // out of reach drop it. A canary that has voted can't vote for another candidate until the first is
 // dropped, and any two quorums share a canary, so at most one candidate wins.
-import ./bans { Ban }
+import ./bans { Ban, Bans }
 import ./firmware { Baseline, Digest }
 import ./fleet { Canary, Fleet, NodeId }
 
@@ -106,14 +106,14 @@ pub fn Round.new(fleet: Fleet, node: NodeId) -> Round {
 
 // Adds a fact that's new and allowed, and returns whether it did. Nothing else changes a Round, so
 // the same rules hold for the node's own decisions, its peers' messages and its disk.
-pub fn Round.record(edit self, fact: Fact) -> Bool {
+pub fn Round.record(edit self, fact: Fact, bans: Bans) -> Bool {
   claim @fleet == old @fleet and @node == old @node
-  claim result == (not (old @facts).has(fact) and (old self).allows(fact))
+  claim result == (not (old @facts).has(fact) and (old self).allows(fact, bans))
   claim every other: Fact {
     @facts.has(other) == ((old @facts).has(other) or (result and other == fact))
   }
 
-  if @facts.has(fact) or not @allows(fact) { return false }
+  if @facts.has(fact) or not @allows(fact, bans) { return false }
   @facts.add(fact)
   match fact {
     :staged(candidate) => {
@@ -145,11 +145,11 @@ pub fn Round.record(edit self, fact: Fact) -> Bool {
   true
 }
 
-pub fn Round.allows(self, fact: Fact) -> Bool {
+pub fn Round.allows(self, fact: Fact, bans: Bans) -> Bool {
   match fact {
     :staged(_) | :withdrawal(_) | :measured(_, _) => true
-    :vote(canary, candidate) => not @is_home_of(canary) or @may_vote(canary, candidate)
-    :refusal(canary, candidate) => not @is_home_of(canary) or @may_refuse(canary, candidate)
+    :vote(canary, candidate) => not @is_home_of(canary) or @may_vote(canary, candidate, bans)
+    :refusal(canary, candidate) => not @is_home_of(canary) or @may_refuse(canary, candidate, bans)
     :dropped(candidate) => @refusals(candidate) > @fleet.canaries - @fleet.quorum
     :promoted(candidate) => @votes(candidate) >= @fleet.quorum
     :ban(_) => false
@@ -158,22 +158,28 @@ pub fn Round.allows(self, fact: Fact) -> Bool {
 
 fn Round.is_home_of(self, canary: Canary) -> Bool { @fleet.home(canary) == @node }
 
-fn Round.may_vote(self, canary: Canary, candidate: Candidate) -> Bool {
+fn Round.may_vote(self, canary: Canary, candidate: Candidate, bans: Bans) -> Bool {
   @facts.has(:measured(canary, candidate.baseline.digest))
     and @facts.has(:staged(candidate))
     and not @facts.has(:refusal(canary, candidate))
     and not @has_live_vote(canary)
-    and not @is_called_off(candidate)
+    and not @is_called_off(candidate, bans)
 }
 
-fn Round.may_refuse(self, canary: Canary, candidate: Candidate) -> Bool {
-  not @facts.has(:vote(canary, candidate)) and @is_called_off(candidate)
+fn Round.may_refuse(self, canary: Canary, candidate: Candidate, bans: Bans) -> Bool {
+  not @facts.has(:vote(canary, candidate)) and @is_called_off(candidate, bans)
 }
 
-// Whether the operator has withdrawn the candidate, or staged a later one. A later one's withdrawal
-// shows that it was staged, and may get here first.
-fn Round.is_called_off(self, candidate: Candidate) -> Bool {
-  candidate.serial < @newest_serial or @facts.has(:withdrawal(candidate))
+// Whether the operator has withdrawn the candidate, revoked its digest or staged a later one. A
+// later one's withdrawal shows that it was staged, and may get here first.
+fn Round.is_called_off(self, candidate: Candidate, bans: Bans) -> Bool {
+  candidate.serial < @newest_serial
+    or @facts.has(:withdrawal(candidate))
+    or bans.is_revoked(candidate.baseline.digest)
+}
+
+pub fn Round.has_staged(self, digest: Digest) -> Bool {
+  @staged.any(candidate => candidate.baseline.digest == digest)
 }
 
 // Whether one of this node's canaries has voted for a candidate that may still win.
@@ -196,14 +202,14 @@ fn Round.refusals(self, candidate: Candidate) -> Int {
 // What the node would like to record next. `record` turns down whatever isn't allowed yet, so a
 // mistake here could stall an election, but couldn't give it two winners or a wrong one. With
 // `only`, it leaves out the ballots of every other canary.
-pub fn Round.proposals(self, is_next_epoch: Bool, only: Canary? = none) -> List<Fact> {
+pub fn Round.proposals(self, bans: Bans, is_next_epoch: Bool, only: Canary? = none) -> List<Fact> {
   claim every fact in result { is_decided_by(@fleet, @node, fact) }
 
   (first, end) = if only is some(canary) { (canary, canary + 1) } else { (0, @fleet.canaries) }
   var proposals = List<Fact>()
   for candidate in @staged {
     if @facts.has(:dropped(candidate)) { continue }
-    is_wanted = not @is_called_off(candidate)
+    is_wanted = not @is_called_off(candidate, bans)
     for canary in first..end {
       if not @is_home_of(canary) { continue }
       if not is_wanted {

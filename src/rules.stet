@@ -1,5 +1,6 @@
 // What a node's journal may hold, stated apart from the code that enforces it. Only claims use
 // this.
+import ./bans { Ban, Bans }
 import ./fleet { Canary, Epoch, Fleet, NodeId }
 import ./node { Entry }
 import ./round { Candidate, Fact, Round }
@@ -57,22 +58,28 @@ spec fn may_refuse(known: [Entry], epoch: Epoch, canary: Canary, candidate: Cand
   is_called_off(known, epoch, candidate) and not knows(known, epoch, :vote(canary, candidate))
 }
 
-// The candidate was withdrawn, or there is word of a later one for its epoch.
+// The candidate was withdrawn, its digest was revoked, or there is word of a later one for its
+// epoch.
 pub spec fn is_called_off(known: [Entry], epoch: Epoch, candidate: Candidate) -> Bool {
-  knows(known, epoch, :withdrawal(candidate)) or any later: Candidate {
-    later.serial > candidate.serial
-      and (knows(known, epoch, :staged(later)) or knows(known, epoch, :withdrawal(later)))
-  }
+  knows(known, epoch, :withdrawal(candidate))
+    or knows_ban(known, :revocation(candidate.baseline.digest))
+    or any later: Candidate {
+      later.serial > candidate.serial
+        and (knows(known, epoch, :staged(later)) or knows(known, epoch, :withdrawal(later)))
+    }
 }
 
 pub spec fn knows(known: [Entry], epoch: Epoch, fact: Fact) -> Bool {
   known.has(Entry { epoch, fact })
 }
 
+pub spec fn knows_ban(known: [Entry], ban: Ban) -> Bool { knows(known, 0, :ban(ban)) }
+
 // A round that holds one epoch's part of a journal allows just what these rules do.
-pub proof fn round_agrees(round: Round, known: [Entry], epoch: Epoch, fact: Fact) {
+pub proof fn round_agrees(round: Round, bans: Bans, known: [Entry], epoch: Epoch, fact: Fact) {
   require every other: Fact { round.facts.has(other) == knows(known, epoch, other) }
-  claim round.allows(fact) == has_grounds(round.fleet, round.node, known, epoch, fact)
+  require every ban: Ban { bans.heard.has(ban) == knows_ban(known, ban) }
+  claim round.allows(fact, bans) == has_grounds(round.fleet, round.node, known, epoch, fact)
 }
 
 // A journal that goes on from one in which a candidate is called off has no new vote of its node's

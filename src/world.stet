@@ -183,8 +183,8 @@ spec fn has_matched(world: World, canary: Canary, epoch: Epoch, baseline: Baseli
   world.reports.has(Report { device: :canary(canary), epoch, measurement: baseline.digest })
 }
 
-// Once a node has heard that a candidate was withdrawn or replaced, none of its canaries gets a new
-// vote for that candidate, in any node's eyes.
+// Once a node has heard that a candidate was withdrawn, revoked or replaced, none of its canaries
+// gets a new vote for that candidate, in any node's eyes.
 pub proof fn no_vote_once_called_off(
   world: World,
   home: Node,
@@ -273,8 +273,8 @@ spec fn was_warned(world: World, canary: Canary, epoch: Epoch, candidate: Candid
   }
 }
 
-// A candidate is only dropped if the operator withdrew it, or gave an instruction about a later one
-// for its epoch.
+// A candidate is only dropped if the operator withdrew it, revoked its digest, or gave an
+// instruction about a later one for its epoch.
 pub proof fn dropped_for_cause(world: World, node: Node, epoch: Epoch, candidate: Candidate) {
   require world.past.has(node), holds(node.rounds, epoch, :dropped(candidate))
   claim is_called_off(world.instructions, epoch, candidate)

@@ -1,6 +1,7 @@
 // The proofs would hold for nodes that never promoted anything. This tests that they do, however
 // badly things went before.
 import random
+import ./firmware { Verdict }
 import ./samples { v1 }
 
 type FewNodes = Int where 1 <= it <= 4
@@ -15,17 +16,29 @@ fn World.report_match(edit self, id: NodeId, canary: Canary, epoch: Epoch, candi
   @report(id, Report { device: :canary(canary), epoch, measurement: candidate.baseline.digest })
 }
 
+// How the node would judge each of the first three candidates, in each epoch.
+fn Node.verdicts(self) -> List<Verdict> {
+  [0, 1, 2].flat_map(epoch => [0, 1, 2].map(serial => {
+    measurement = if epoch == 0 { v1.digest } else { candidate_numbered(serial).baseline.digest }
+    @judge(Report { device: :ordinary("d1"), epoch, measurement })
+  }))
+}
+
 // Three candidates compete for two epochs, and even the oldest messages may still arrive.
 fn World.take_random_step(edit self, edit rng: random.Rng) {
   id = rng.below(@fleet.nodes)
   epoch = rng.between(1, 2)
   candidate = candidate_numbered(rng.below(3))
-  match rng.below(20) {
+  match rng.below(21) {
     0..=1 => @stage(id, epoch, candidate)
     2 => @withdraw(id, epoch, candidate)
     3 => @crash_and_restart(id)
     4..=12 => @report_match(id, rng.below(@fleet.canaries), epoch, candidate)
     13..=15 => @gossip(id)
+    20 => @ban(
+      id,
+      if rng.chance(0.5) { :retirement(epoch - 1) } else { :revocation(candidate.baseline.digest) },
+    )
     else => if not @sent.is_empty() { @deliver(id, rng.below(@sent.size)) }
   }
 }
@@ -59,6 +72,7 @@ test "after any history, the nodes agree, and a new candidate that a quorum matc
   world.settle()
   winners = world.nodes[0].winners
   expect world.nodes.all(node => node.winners == winners)
+  expect world.nodes.all(node => node.verdicts() == world.nodes[0].verdicts())
 
   epoch = winners.size + 1
   fresh = candidate_numbered(3)
