@@ -1,8 +1,9 @@
 // Watches a whole run from outside the nodes, and fails as soon as one breaks a rule in NOTES.md.
-// It shares none of their logic, and ignores their votes: it goes by the instructions and reports
-// that they were given.
+// It shares none of their logic, and doesn't count their votes: it goes by the instructions and
+// reports that they were given, and by which bans have reached each one.
+import ./bans { Ban }
 import ./firmware { Baseline, Digest, Verdict }
-import ./fleet { Canary, Epoch, Fleet }
+import ./fleet { Canary, Epoch, Fleet, NodeId }
 import ./node { Entry, Node, Report }
 import ./round { Candidate }
 
@@ -10,7 +11,9 @@ pub table Violation | message: Str {
   two_baselines     | "an epoch has two baselines"
   no_quorum         | "a candidate was promoted before a quorum matched it"
   unstaged_winner   | "a candidate was promoted that the operator never staged for that epoch"
-  needless_drop     | "a candidate was dropped that the operator had neither withdrawn nor replaced"
+  needless_drop     | "a candidate was dropped that the operator hadn't withdrawn, replaced or revoked"
+  unordered_ban     | "a node holds a retirement or a revocation that the operator never gave"
+  revoked_vote      | "a node voted for a digest that it knew to be revoked"
   wrong_verdict     | "a report got the wrong verdict"
   dropped_winner    | "a candidate was both dropped and promoted"
   forgetful_restart | "a node forgot something when it restarted"
@@ -24,6 +27,9 @@ pub type Audit {
   withdrawn: Set<(Epoch, Candidate)> = Set(),
   matches: Map<(Epoch, Digest), Set<Canary>> = Map(),
   was_promoted: Map<(Epoch, Candidate), Bool> = Map(),  // False for one that was dropped.
+  bans: Set<Ban> = Set(),
+  heard: Set<(NodeId, Ban)> = Set(),
+  highest_retirements: Map<NodeId, Epoch> = Map(),  // Of those that each node has heard.
 }
 
 // Whether any of the checks below has failed, for callers to claim that they pass it on.
@@ -38,10 +44,11 @@ pub fn Audit.new(fleet: Fleet) -> Audit {
   Audit { quorum: fleet.quorum, baselines: Map.of_pairs([(Epoch(0), fleet.first_baseline)]) }
 }
 
-// Notes a staging or a withdrawal as the operator gives it, whether or not it reaches any node.
+// Notes an instruction as the operator gives it, whether or not it reaches any node.
 pub fn Audit.see_instruction(edit self, entry: Entry) {
   if entry.fact is :staged(candidate) { @staged.get_or_insert(entry.epoch, Set()).add(candidate) }
   if entry.fact is :withdrawal(candidate) { @withdrawn.add((entry.epoch, candidate)) }
+  if entry.fact is :ban(ban) { @bans.add(ban) }
 }
 
 // Returns the last candidate that was staged for the epoch, even if it has been withdrawn.
@@ -51,27 +58,45 @@ fn Audit.newest(self, epoch: Epoch) -> Candidate? {
 }
 
 // `reached` is the epoch of the node that judged the report, at the time.
-pub fn Audit.check_verdict(edit self, report: Report, reached: Epoch, verdict: Verdict) {
+pub fn Audit.check_verdict(
+  edit self,
+  id: NodeId,
+  report: Report,
+  reached: Epoch,
+  verdict: Verdict,
+) {
   if report.device is :canary(canary) {
     @matches.get_or_insert((report.epoch, report.measurement), Set()).add(canary)
   }
 
-  is_right = if report.epoch > reached {
-    verdict is :unknown_epoch
-  } else {
-    @baselines.get(report.epoch) is some(baseline)
-      and verdict == if baseline.digest == report.measurement { :pass } else { :drift }
-  }
+  if @right_verdict(id, report, reached) != verdict { fail Violation.wrong_verdict }
+}
 
-  if not is_right { fail Violation.wrong_verdict }
+// Returns none if the node says that it has reached an epoch with no baseline.
+fn Audit.right_verdict(self, id: NodeId, report: Report, reached: Epoch) -> Verdict? {
+  if report.epoch > reached { return :unknown_epoch }
+  baseline = try @baselines.get(report.epoch)
+  if baseline.digest != report.measurement { return :drift }
+  if @heard.has((id, :revocation(report.measurement))) { return :revoked }
+  is_covered = @highest_retirements.get(id) is some(highest) and report.epoch <= highest
+  if is_covered and report.epoch < reached { :retired } else { :pass }
 }
 
 // Checks an entry that the node has just added to its journal.
 pub fn Audit.check_entry(edit self, node: Node, entry: Entry) {
+  if entry.fact is :ban(ban) { @check_ban(node.id, ban) }
+
+  if entry.fact is :vote(canary, candidate)
+      and node.fleet.home(canary) == node.id
+      and @heard.has((node.id, :revocation(candidate.baseline.digest))) {
+    fail Violation.revoked_vote
+  }
+
   if entry.fact is :dropped(candidate) {
     @check_outcome(entry.epoch, candidate, false)
     is_replaced = @newest(entry.epoch) is some(newest) and newest.serial > candidate.serial
-    if not is_replaced and not @withdrawn.has((entry.epoch, candidate)) {
+    is_revoked = @bans.has(:revocation(candidate.baseline.digest))
+    if not is_replaced and not is_revoked and not @withdrawn.has((entry.epoch, candidate)) {
       fail Violation.needless_drop
     }
   }
@@ -82,6 +107,15 @@ pub fn Audit.check_entry(edit self, node: Node, entry: Entry) {
     @check_outcome(entry.epoch, candidate, true)
     baseline = node.baseline(entry.epoch) else fail Violation.two_baselines
     @check_baseline(entry.epoch, baseline)
+  }
+}
+
+fn Audit.check_ban(edit self, id: NodeId, ban: Ban) {
+  if not @bans.has(ban) { fail Violation.unordered_ban }
+  @heard.add((id, ban))
+  if ban is :retirement(epoch) {
+    edit highest = @highest_retirements.get_or_insert(id, epoch)
+    highest = max(highest, epoch)
   }
 }
 
@@ -98,14 +132,18 @@ fn Audit.check_baseline(edit self, epoch: Epoch, baseline: Baseline) {
 }
 
 pub fn check_restart(crashed: Node, restarted: Node) {
-  if restarted.journal != crashed.journal or restarted.winners != crashed.winners {
+  if restarted.journal != crashed.journal
+      or restarted.winners != crashed.winners
+      or restarted.bans != crashed.bans {
     fail Violation.forgetful_restart
   }
 }
 
-// Checks a node once nothing more will happen. It has to be in the newest epoch, and can't be
-// sitting on a candidate that's ready, even one that it never heard of.
+// Checks a node once nothing more will happen. It has to have every ban and be in the newest
+// epoch, and can't be sitting on a candidate that's ready, even one that it never heard of.
 pub fn Audit.check_settled(self, node: Node) {
+  if not node.bans.heard.has_all(@bans) { fail Violation.stalled }
+
   next = node.epoch() + 1
   if @baselines.has(next) { fail Violation.stalled }
 

@@ -1,4 +1,5 @@
 // Real nodes break no rules, so these tests mislead the audit with nodes from separate fleets.
+import ./node { ban_entry }
 import ./samples { match_of, v1, v2, v3 }
 
 const pair = Fleet { nodes: 1, canaries: 2, quorum: 2, first_baseline: v1 }
@@ -22,7 +23,7 @@ fn audit_with(candidates: [Candidate]) -> Audit {
 
 fn Audit.see_matches(edit self, candidate: Candidate, canaries: [Canary]) {
   for canary in canaries {
-    @check_verdict(match_of(canary, candidate), 0, :unknown_epoch)
+    @check_verdict(0, match_of(canary, candidate), 0, :unknown_epoch)
   }
 }
 
@@ -46,10 +47,15 @@ test "one canary that matches twice isn't a quorum" {
 test "a wrong verdict is caught" {
   var audit = audit_with([v2])
   report = Report { device: :ordinary("d1"), epoch: 0, measurement: "a1" }
-  expect audit.check_verdict(report, 0, :pass) succeeds
-  expect audit.check_verdict(report, 0, each(:drift, :unknown_epoch)) fails :wrong_verdict
-  expect audit.check_verdict(Report { ..report, measurement: "b2" }, 0, :pass) fails :wrong_verdict
-  expect audit.check_verdict(Report { ..report, epoch: 1 }, 0, :pass) fails :wrong_verdict
+  expect audit.check_verdict(0, report, 0, :pass) succeeds
+  expect audit.check_verdict(0, report, 0, each(:drift, :unknown_epoch)) fails :wrong_verdict
+  expect audit.check_verdict(
+    0,
+    Report { ..report, measurement: "b2" },
+    0,
+    :pass,
+  ) fails :wrong_verdict
+  expect audit.check_verdict(0, Report { ..report, epoch: 1 }, 0, :pass) fails :wrong_verdict
 }
 
 test "a dropped candidate's promotion is caught" {
@@ -92,4 +98,60 @@ test "a node that's left behind is caught" {
   audit.see_promotion(v2)
   expect audit.check_settled(Node.new(pair, 0)) fails :stalled
   expect audit.check_settled(node_with(v2, [0, 1])) succeeds
+}
+
+// The operator gives the ban, and it reaches node 0.
+fn Audit.see_ban(edit self, ban: Ban) {
+  @see_instruction(ban_entry(ban))
+  @check_entry(Node.new(pair, 0), ban_entry(ban))
+}
+
+// The verdicts that the audit would take from a node, for the first baseline in epoch 0.
+fn Audit.allowed_verdicts(edit self, id: NodeId, reached: Epoch) -> List<Verdict> {
+  report = Report { device: :ordinary("d1"), epoch: 0, measurement: "a1" }
+  var allowed = List<Verdict>()
+  for verdict in Verdict.all {
+    @check_verdict(id, report, reached, verdict) catch _ { continue }
+    allowed.push(verdict)
+  }
+
+  allowed
+}
+
+test "a verdict has to go by the bans that its own node has heard" {
+  var audit = audit_with([])
+  expect audit.allowed_verdicts(0, reached: 1) == [:pass]
+
+  audit.see_ban(:retirement(each(0, 5)))
+  expect audit.allowed_verdicts(0, reached: 0) == [:pass]
+  expect audit.allowed_verdicts(0, reached: 1) == [:retired]
+
+  audit.see_ban(:revocation("a1"))
+  expect audit.allowed_verdicts(0, reached: each(0, 1)) == [:revoked]
+  expect audit.allowed_verdicts(1, reached: 1) == [:pass]
+}
+
+test "a ban that the operator never gave is caught" {
+  var audit = audit_with([])
+  audit.see_ban(:retirement(1))
+  entry = ban_entry(each(Ban.retirement(2), :revocation("a1")))
+  expect audit.check_entry(Node.new(pair, 0), entry) fails :unordered_ban
+}
+
+test "a revoked candidate may be dropped, and a new vote for it is caught" {
+  var audit = audit_with([v2])
+  audit.see_ban(:revocation("b2"))
+  node = Node.new(pair, 0)
+  expect audit.check_entry(node, Entry { epoch: 1, fact: :dropped(v2) }) succeeds
+  expect audit.check_entry(node, Entry { epoch: 1, fact: :vote(0, v2) }) fails :revoked_vote
+}
+
+test "a ban that a node forgets, or never hears, is caught" {
+  ban = each(Ban.retirement(0), :revocation("b2"))
+  var audit = audit_with([]), informed = Node.new(pair, 0)
+  audit.see_ban(ban)
+  informed.learn([ban_entry(ban)])
+  expect audit.check_settled(informed) succeeds
+  expect audit.check_settled(Node.new(pair, 0)) fails :stalled
+  expect check_restart(informed, Node.new(pair, 0)) fails :forgetful_restart
 }

@@ -140,7 +140,7 @@ fn Cluster.ask(edit self, id: NodeId, take request: Request) {
         reached = collector.node.epoch()
         verdict = collector.take_report(report)
         transcript.verdict(@now, id, report, verdict)
-        @audit.check_verdict(report, reached, verdict)
+        @audit.check_verdict(id, report, reached, verdict)
       }
     }
   }
