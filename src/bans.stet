@@ -27,6 +27,10 @@ pub fn Bans.add(edit self, ban: Ban) -> Bool {
 
 pub fn Bans.is_revoked(self, digest: Digest) -> Bool { @heard.has(:revocation(digest)) }
 
+pub fn Bans.revoked_digests(self) -> List<Digest> {
+  @heard.filter_map(ban => if ban is :revocation(digest) { digest } else { none })
+}
+
 // The highest epoch that's retired at a node that has reached this one, which is itself spared.
 pub fn Bans.retired_through(self, reached: Epoch) -> Epoch? {
   highest = try @highest_retirement

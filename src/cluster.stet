@@ -6,7 +6,7 @@ import ./audit { Audit, Violation }
 import ./collector { Collector }
 import ./fleet { Fleet, NodeId, node_name }
 import ./network { Delay, Envelope, Network, Percent }
-import ./node { Entry, Node, Report }
+import ./node { Entry, Node, Report, ban_entry }
 import ./script { Action, Staging }
 import ./transcript
 
@@ -61,6 +61,10 @@ pub fn Cluster.perform(edit self, action: Action) {
         transcript.instruction(@now, "withdraws", staging, at)
         @was_withdrawn[staging] = true
         @instruct(Entry { epoch: staging.epoch, fact: :withdrawal(staging.candidate) }, at)
+      }
+      :ban(ban, at) => {
+        transcript.ban(@now, ban, at)
+        @instruct(ban_entry(ban), at)
       }
       :report(report, at) => @ask(at else @pick_node(), :report(report))
       :crash(id) => @crash(id, ends_at: none)

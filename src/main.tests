@@ -254,3 +254,323 @@ test "a seed alone replays a made-up rollout" with scenarios {
     expect run_command("--seed 8").stdout.lines()[1..] != first.stdout.lines()[1..]
   })
 }
+
+// Runs a script with no faults, and compares all that it prints after the line of options.
+fn expect_run(sizes: Str, input: Str, events: Str) {
+  options = "--seed 1 {sizes} --loss 0 --max-delay 1 --crash 0"
+  with_tool(() => {
+    expect run_command("- {options}", input: input)
+      == CommandResult { stdout: "to replay: {options}\n{events}\n" }
+  })
+}
+
+test "a retired epoch stops passing" with scenarios {
+  input = """
+    baseline v1 a1
+    stage v2 b2 epoch 1
+    report c1 b2 epoch 1
+    report kiosk a1 epoch 0
+    retire epoch 0
+    report kiosk a1 epoch 0
+    report meter ff epoch 0
+    report kiosk b2 epoch 1
+    """
+  events = """
+        0  the operator stages v2 (b2) for epoch 1
+        0  n1 judged c1 (b2) in epoch 1: unknown-epoch
+        0  n1 promoted v2 (b2) for epoch 1
+        0  n1 judged kiosk (a1) in epoch 0: pass
+        0  the operator retires epoch 0
+        0  n1 judged kiosk (a1) in epoch 0: retired
+        0  n1 judged meter (ff) in epoch 0: drift
+        0  n1 judged kiosk (b2) in epoch 1: pass
+        0  the script ends, and the faults stop
+        7  settled; the network lost 0 of 0 messages
+        7  candidate v2 (b2) for epoch 1: promoted
+        7  n1 is in epoch 1 with baseline v2 (b2); retired through epoch 0
+    """
+  expect_run("--nodes 1 --canaries 1 --quorum 1", input, events)
+}
+
+test "an epoch can be retired ahead of time, and its digest is good in a later one" with scenarios {
+  input = """
+    baseline v1 a1
+    retire epoch 1
+    report kiosk a1 epoch 0
+    show
+    stage v2 b2 epoch 1
+    report c1 b2 epoch 1
+    report kiosk a1 epoch 0
+    report kiosk b2 epoch 1
+    show
+    stage v3 c3 epoch 2
+    report c1 c3 epoch 2
+    retire epoch 0
+    report kiosk b2 epoch 1
+    stage v1 a1 epoch 3
+    report c1 a1 epoch 3
+    report kiosk c3 epoch 2
+    report kiosk a1 epoch 3
+    """
+  events = """
+        0  the operator retires epoch 1
+        0  n1 judged kiosk (a1) in epoch 0: pass
+        0  n1 is in epoch 0 with baseline v1 (a1)
+        0  the operator stages v2 (b2) for epoch 1
+        0  n1 judged c1 (b2) in epoch 1: unknown-epoch
+        0  n1 promoted v2 (b2) for epoch 1
+        0  n1 judged kiosk (a1) in epoch 0: retired
+        0  n1 judged kiosk (b2) in epoch 1: pass
+        0  n1 is in epoch 1 with baseline v2 (b2); retired through epoch 0
+        0  the operator stages v3 (c3) for epoch 2
+        0  n1 judged c1 (c3) in epoch 2: unknown-epoch
+        0  n1 promoted v3 (c3) for epoch 2
+        0  the operator retires epoch 0
+        0  n1 judged kiosk (b2) in epoch 1: retired
+        0  the operator stages v1 (a1) for epoch 3
+        0  n1 judged c1 (a1) in epoch 3: unknown-epoch
+        0  n1 promoted v1 (a1) for epoch 3
+        0  n1 judged kiosk (c3) in epoch 2: pass
+        0  n1 judged kiosk (a1) in epoch 3: pass
+        0  the script ends, and the faults stop
+        7  settled; the network lost 0 of 0 messages
+        7  candidate v2 (b2) for epoch 1: promoted
+        7  candidate v3 (c3) for epoch 2: promoted
+        7  candidate v1 (a1) for epoch 3: promoted
+        7  n1 is in epoch 3 with baseline v1 (a1); retired through epoch 1
+    """
+  expect_run("--nodes 1 --canaries 1 --quorum 1", input, events)
+}
+
+test "a revoked baseline stops passing, and a node's line lists its bans" with scenarios {
+  input = """
+    baseline v1 a1
+    stage v2 b2 epoch 1
+    report c1 b2 epoch 1
+    revoke B2
+    report kiosk b2 epoch 1
+    report kiosk b2 epoch 0
+    report kiosk b2 epoch 2
+    report meter a1 epoch 0
+    stage v3 c3 epoch 2
+    report c1 c3 epoch 2
+    retire epoch 1
+    revoke 9
+    revoke 10
+    revoke b2
+    report kiosk b2 epoch 1
+    report meter a1 epoch 0
+    report kiosk c3 epoch 2
+    """
+  events = """
+        0  the operator stages v2 (b2) for epoch 1
+        0  n1 judged c1 (b2) in epoch 1: unknown-epoch
+        0  n1 promoted v2 (b2) for epoch 1
+        0  the operator revokes b2
+        0  n1 judged kiosk (b2) in epoch 1: revoked
+        0  n1 judged kiosk (b2) in epoch 0: drift
+        0  n1 judged kiosk (b2) in epoch 2: unknown-epoch
+        0  n1 judged meter (a1) in epoch 0: pass
+        0  the operator stages v3 (c3) for epoch 2
+        0  n1 judged c1 (c3) in epoch 2: unknown-epoch
+        0  n1 promoted v3 (c3) for epoch 2
+        0  the operator retires epoch 1
+        0  the operator revokes 9
+        0  the operator revokes 10
+        0  the operator revokes b2
+        0  n1 judged kiosk (b2) in epoch 1: revoked
+        0  n1 judged meter (a1) in epoch 0: retired
+        0  n1 judged kiosk (c3) in epoch 2: pass
+        0  the script ends, and the faults stop
+        7  settled; the network lost 0 of 0 messages
+        7  candidate v2 (b2) for epoch 1: promoted, and revoked
+        7  candidate v3 (c3) for epoch 2: promoted
+        7  n1 is in epoch 2 with baseline v3 (c3); retired through epoch 1; revoked 10 9 b2
+    """
+  expect_run("--nodes 1 --canaries 1 --quorum 1", input, events)
+}
+
+test "every candidate with a revoked digest is dropped, and a good one is promoted" with scenarios {
+  input = """
+    baseline v1 a1
+    stage v2 b2 epoch 1
+    report c1 b2 epoch 1
+    revoke b2
+    report c2 b2 epoch 1
+    stage hotfix b2 epoch 1
+    stage v3 c3 epoch 1
+    report c1 c3 epoch 1
+    report c2 c3 epoch 1
+    report c1 b2 epoch 2
+    report c2 b2 epoch 2
+    stage v4 b2 epoch 2
+    """
+  events = """
+        0  the operator stages v2 (b2) for epoch 1
+        0  n1 judged c1 (b2) in epoch 1: unknown-epoch
+        0  the operator revokes b2
+        0  n1 dropped v2 (b2) for epoch 1
+        0  n1 judged c2 (b2) in epoch 1: unknown-epoch
+        0  the operator stages hotfix (b2) for epoch 1
+        0  n1 dropped hotfix (b2) for epoch 1
+        0  the operator stages v3 (c3) for epoch 1
+        0  n1 judged c1 (c3) in epoch 1: unknown-epoch
+        0  n1 judged c2 (c3) in epoch 1: unknown-epoch
+        0  n1 promoted v3 (c3) for epoch 1
+        0  n1 judged c1 (b2) in epoch 2: unknown-epoch
+        0  n1 judged c2 (b2) in epoch 2: unknown-epoch
+        0  the operator stages v4 (b2) for epoch 2
+        0  n1 dropped v4 (b2) for epoch 2
+        0  the script ends, and the faults stop
+        7  settled; the network lost 0 of 0 messages
+        7  candidate v2 (b2) for epoch 1: revoked
+        7  candidate hotfix (b2) for epoch 1: revoked
+        7  candidate v3 (c3) for epoch 1: promoted
+        7  candidate v4 (b2) for epoch 2: revoked
+        7  n1 is in epoch 1 with baseline v3 (c3); revoked b2
+    """
+  expect_run("--nodes 1 --canaries 3 --quorum 2", input, events)
+}
+
+test "bans wait for a node that's down, spread after the last election, and survive restarts"
+    with scenarios {
+  input = """
+    baseline v1 a1
+    stage v2 b2 epoch 1
+    report c1 b2 epoch 1 at n1
+    wait 20
+    crash n2
+    retire epoch 0 at n1
+    revoke b2 at n2
+    report kiosk a1 epoch 0 at n1
+    report meter b2 epoch 1 at n1
+    wait 20
+    show
+    restart n2
+    report kiosk a1 epoch 0 at n2
+    report meter b2 epoch 1 at n2
+    wait 20
+    crash n1
+    crash n2
+    restart n1
+    restart n2
+    report kiosk a1 epoch 0 at n2
+    report meter b2 epoch 1 at n1
+    """
+  events = """
+        0  the operator stages v2 (b2) for epoch 1
+        0  n1 judged c1 (b2) in epoch 1: unknown-epoch
+        0  n1 promoted v2 (b2) for epoch 1
+        6  n2 promoted v2 (b2) for epoch 1
+       20  n2 crashed
+       20  the operator retires epoch 0 at n1
+       20  the operator revokes b2 at n2
+       20  n1 judged kiosk (a1) in epoch 0: retired
+       20  n1 judged meter (b2) in epoch 1: pass
+       40  n1 is in epoch 1 with baseline v2 (b2); retired through epoch 0
+       40  n2 is down, in epoch 1 with baseline v2 (b2)
+       40  n2 restarted in epoch 1
+       40  n2 judged kiosk (a1) in epoch 0: pass
+       40  n2 judged meter (b2) in epoch 1: revoked
+       60  n1 crashed
+       60  n2 crashed
+       60  n1 restarted in epoch 1
+       60  n2 restarted in epoch 1
+       60  n2 judged kiosk (a1) in epoch 0: retired
+       60  n1 judged meter (b2) in epoch 1: revoked
+       60  the script ends, and the faults stop
+       67  settled; the network lost 0 of 23 messages
+       67  candidate v2 (b2) for epoch 1: promoted, and revoked
+       67  n1 is in epoch 1 with baseline v2 (b2); retired through epoch 0; revoked b2
+       67  n2 is in epoch 1 with baseline v2 (b2); retired through epoch 0; revoked b2
+    """
+  expect_run("--nodes 2 --canaries 1 --quorum 1", input, events)
+}
+
+test "a quorum that votes before it hears of a revocation still promotes" with scenarios {
+  input = """
+    baseline v1 a1
+    stage v2 b2 epoch 1
+    revoke b2 at n2
+    report c1 b2 epoch 1 at n1
+    report kiosk b2 epoch 1 at n1
+    report kiosk b2 epoch 1 at n2
+    wait 20
+    report kiosk b2 epoch 1 at n1
+    report kiosk b2 epoch 1 at n2
+    """
+  events = """
+        0  the operator stages v2 (b2) for epoch 1
+        0  the operator revokes b2 at n2
+        0  n1 judged c1 (b2) in epoch 1: unknown-epoch
+        0  n1 promoted v2 (b2) for epoch 1
+        0  n1 judged kiosk (b2) in epoch 1: pass
+        0  n2 judged kiosk (b2) in epoch 1: unknown-epoch
+        6  n2 promoted v2 (b2) for epoch 1
+       20  n1 judged kiosk (b2) in epoch 1: revoked
+       20  n2 judged kiosk (b2) in epoch 1: revoked
+       20  the script ends, and the faults stop
+       27  settled; the network lost 0 of 11 messages
+       27  candidate v2 (b2) for epoch 1: promoted, and revoked
+       27  n1 is in epoch 1 with baseline v2 (b2); revoked b2
+       27  n2 is in epoch 1 with baseline v2 (b2); revoked b2
+    """
+  expect_run("--nodes 2 --canaries 1 --quorum 1", input, events)
+}
+
+test "a malformed ban is a mistake in the script" with scenarios {
+  with_tool(() => {
+    expect run_command("- --seed 1", input: "baseline v1 a1\nretire epoch 0\nretire 0\n")
+      == CommandResult {
+        exit_code: 2,
+        stderr: "quorum: line 3: expected `retire epoch N [at NODE]`\n",
+      }
+
+    input = "baseline v1 a1\nstage v2 b2 epoch 1\nrevoke b2\nrevoke v2\n"
+    expect run_command("- --seed 1", input: input)
+      == CommandResult { exit_code: 2, stderr: "quorum: line 4: a digest has only hex digits\n" }
+  })
+}
+
+test "a revocation takes the place of every other outcome" with scenarios {
+  actions = [
+    "stage v2 b2 epoch 1",
+    "report c1 b2 epoch 1",
+    "withdraw v2",
+    "stage v2 b2 epoch 1",
+    "withdraw v2",
+    "stage stale b2 epoch 1",
+    "stage old b2 epoch 2",
+    "stage new b2 epoch 2",
+    "stage early b2 epoch 3",
+    "revoke b2",
+  ]
+  with_tool(() => {
+    events = events_of("--nodes 1 --canaries 1 {no_faults}", actions)
+    expect events.filter(event => event.starts_with("candidate")) == [
+      "candidate v2 (b2) for epoch 1: promoted, and revoked",
+      "candidate v2 (b2) for epoch 1: revoked",
+      "candidate stale (b2) for epoch 1: revoked",
+      "candidate old (b2) for epoch 2: revoked",
+      "candidate new (b2) for epoch 2: revoked",
+      "candidate early (b2) for epoch 3: revoked",
+    ]
+  })
+}
+
+test "a node that's down shows the bans that it last knew" with scenarios {
+  actions = [
+    "stage v2 b2 epoch 1",
+    "report c1 b2 epoch 1",
+    "retire epoch 72057594037927936",
+    "revoke a1",
+    "crash n1",
+    "revoke 0",
+    "show",
+  ]
+  with_tool(() => {
+    events = events_of("--nodes 1 --canaries 1 {no_faults}", actions)
+    state = "in epoch 1 with baseline v2 (b2); retired through epoch 0; revoked"
+    expect events.has("n1 is down, {state} a1") and events.last() == "n1 is {state} 0 a1"
+  })
+}

@@ -1,4 +1,5 @@
 // The operator's script, which has the first baseline and then one action on each line.
+import ./bans { Ban }
 import ./firmware { Baseline, Digest }
 import ./fleet { Count, Epoch, NodeId }
 import ./node { Device, Report }
@@ -10,6 +11,7 @@ pub data Staging { epoch: Epoch, candidate: Candidate }
 pub type Action =
   | stage(Staging, at: NodeId?)
   | withdraw(Staging, at: NodeId?)
+  | ban(Ban, at: NodeId?)
   | report(Report, at: NodeId?)
   | crash(NodeId)
   | restart(NodeId)
@@ -20,9 +22,11 @@ pub data Script { first_baseline: Baseline, actions: List<Action> }
 
 pub table Problem | message: Str {
   no_baseline     | "a script begins with `baseline NAME DIGEST`"
-  bad_action      | "expected stage, withdraw, report, crash, restart, wait or show"
+  bad_action      | "expected stage, withdraw, retire, revoke, report, crash, restart, wait or show"
   bad_stage       | "expected `stage NAME DIGEST epoch N [at NODE]`"
   bad_withdraw    | "expected `withdraw NAME [at NODE]`"
+  bad_retire      | "expected `retire epoch N [at NODE]`"
+  bad_revoke      | "expected `revoke DIGEST [at NODE]`"
   bad_report      | "expected `report DEVICE DIGEST epoch N [at NODE]`"
   bad_operands    | "expected `crash NODE`, `restart NODE`, `wait TICKS` or `show`"
   bad_name        | "a name can't have control characters"
@@ -74,6 +78,10 @@ fn Parser.action(edit self, words: [Str], line_index: Size) -> Action {
       staging = @latest.get(name) else fail Problem.not_staged
       :withdraw(staging, @target(words[2..], :bad_withdraw))
     }
+    ["retire", "epoch", number, ..] =>
+      :ban(:retirement(parse_number(number)), @target(words[3..], :bad_retire))
+    ["revoke", digest, ..] =>
+      :ban(:revocation(parse_digest(digest)), @target(words[2..], :bad_revoke))
     ["report", device, digest, "epoch", number, ..] => {
       measurement = parse_digest(digest)
       report = Report { device: @device(device), epoch: parse_number(number), measurement }
@@ -85,6 +93,8 @@ fn Parser.action(edit self, words: [Str], line_index: Size) -> Action {
     ["show"] => :show
     ["stage", ..] => fail Problem.bad_stage
     ["withdraw", ..] => fail Problem.bad_withdraw
+    ["retire", ..] => fail Problem.bad_retire
+    ["revoke", ..] => fail Problem.bad_revoke
     ["report", ..] => fail Problem.bad_report
     ["crash" | "restart" | "wait" | "show", ..] => fail Problem.bad_operands
     else => fail Problem.bad_action

@@ -22,6 +22,10 @@ test "every kind of line" {
     wait 10
     restart n2
     show
+    retire epoch 0
+    retire epoch 7 at n2
+    revoke B2
+    revoke 0f at n1
     """
   staging = Staging { epoch: 1, candidate: v2 }
   script = parse(text, 3, 5)
@@ -35,6 +39,10 @@ test "every kind of line" {
     :wait(10),
     :restart(1),
     :show,
+    :ban(:retirement(0), none),
+    :ban(:retirement(7), 1),
+    :ban(:revocation("b2"), none),
+    :ban(:revocation("0f"), 0),
   ]
 }
 
@@ -62,6 +70,18 @@ test problem_with {
   "stage v\u{1b}2 b2 epoch 1"               => :bad_name
   "withdraw"                                => :bad_withdraw
   "withdraw v1"                             => :not_staged
+  "retire"                                  => :bad_retire
+  "retire 0"                                => :bad_retire
+  "retire epoch"                            => :bad_retire
+  "retire epoch 0 n1"                       => :bad_retire
+  "retire epoch -1"                         => :bad_number
+  "retire epoch 72057594037927937"          => :bad_number
+  "retire epoch 0 at n4"                    => :no_such_node
+  "revoke"                                  => :bad_revoke
+  "revoke b2 c3"                            => :bad_revoke
+  "revoke b2 epoch 1"                       => :bad_revoke
+  "revoke v2"                               => :bad_digest
+  "revoke b2 at n4"                         => :no_such_node
   "report c1 b2"                            => :bad_report
   "report c0 b2 epoch 1"                    => :no_such_canary
   "report c6 b2 epoch 1"                    => :no_such_canary

@@ -1,5 +1,6 @@
 // The lines that a run prints on standard output.
 import io
+import ./bans { Ban }
 import ./firmware { Baseline, Verdict }
 import ./fleet { NodeId, node_name }
 import ./node { Entry, Node, Report }
@@ -10,9 +11,19 @@ import ./script { Staging }
 pub fn event(tick: Int, text: Str) { io.write_stdout("{"{tick}".pad_start(5)}  {text}\n") }
 
 pub fn instruction(tick: Int, verb: Str, staging: Staging, at: NodeId?) {
-  place = if at is some(id) { " at {node_name(id)}" } else { "" }
   candidate = describe(staging.candidate.baseline)
-  event(tick, "the operator {verb} {candidate} for epoch {staging.epoch}{place}")
+  event(tick, "the operator {verb} {candidate} for epoch {staging.epoch}{place(at)}")
+}
+
+pub fn ban(tick: Int, ban: Ban, at: NodeId?) {
+  match ban {
+    :retirement(epoch) => event(tick, "the operator retires epoch {epoch}{place(at)}")
+    :revocation(digest) => event(tick, "the operator revokes {digest}{place(at)}")
+  }
+}
+
+fn place(at: NodeId?) -> Text {
+  if at is some(id) { " at {node_name(id)}" } else { "" }
 }
 
 pub fn verdict(tick: Int, id: NodeId, report: Report, verdict: Verdict) {
@@ -30,10 +41,11 @@ pub fn decision(tick: Int, id: NodeId, entry: Entry) {
 pub fn node_state(tick: Int, node: Node, is_up: Bool) {
   baseline = node.baseline(node.epoch()) else panic("a node has reached its own epoch")
   state = if is_up { "is in" } else { "is down, in" }
-  event(
-    tick,
-    "{node_name(node.id)} {state} epoch {node.epoch()} with baseline {describe(baseline)}",
-  )
+  var line = "{node_name(node.id)} {state} epoch {node.epoch()} with baseline {describe(baseline)}"
+  if node.retired_through() is some(epoch) { line.add("; retired through epoch {epoch}") }
+  revoked = node.bans.revoked_digests()
+  if not revoked.is_empty() { line.add("; revoked {revoked.sorted().join(" ")}") }
+  event(tick, line)
 }
 
 // Prints what became of a candidate, going by a node that has settled.
@@ -44,7 +56,9 @@ pub fn fate(tick: Int, node: Node, staging: Staging, was_withdrawn: Bool) {
   // A withdrawal hasn't kept a build out if an earlier staging of it has won.
   is_too_late =
     winner is some(won) and won.baseline == candidate.baseline and won.serial <= candidate.serial
-  outcome = if was_withdrawn {
+  outcome = if node.bans.is_revoked(candidate.baseline.digest) {
+    if winner == candidate { "promoted, and revoked" } else { "revoked" }
+  } else if was_withdrawn {
     if is_too_late { "promoted, as the withdrawal came too late" } else { "withdrawn" }
   } else if winner == candidate {
     "promoted"
