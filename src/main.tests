@@ -161,6 +161,7 @@ test "a full disk stops the run with 3" with scenarios {
 
 type FewNodes = Int where 1 <= it <= 5
 type FewCanaries = Int where 1 <= it <= 7
+type FewEpochs = Int where 1 <= it <= 3
 type ShortDelay = Int where 1 <= it <= 30
 
 // Reads the transcript as a user would, without trusting the program's own audit.
@@ -572,5 +573,95 @@ test "a node that's down shows the bans that it last knew" with scenarios {
     events = events_of("--nodes 1 --canaries 1 {no_faults}", actions)
     state = "in epoch 1 with baseline v2 (b2); retired through epoch 0; revoked"
     expect events.has("n1 is down, {state} a1") and events.last() == "n1 is {state} 0 a1"
+  })
+}
+
+test "a revoked candidate is dropped at the very ticks that a withdrawn one is" (
+  seed: u64,
+  epoch: FewEpochs,
+  is_for_one_node: Bool,
+) with scenarios {
+  set_time_limit(120s)
+  staging = "baseline v1 a1\nstage v2 b2 epoch {epoch} at n1\nreport c1 b2 epoch {epoch}\nwait 7"
+  at = if is_for_one_node { "at n2" } else { "" }
+  with_tool(() => {
+    var drops = List<List<Text>>()
+    for order in ["withdraw v2", "revoke b2"] {
+      result = run_command("- --seed {seed} --crash 3", input: "{staging}\n{order} {at}\nwait 30")
+      drops.push(
+        result.stdout.lines().filter(line => line.contains("dropped")).map(line => copy line)
+      )
+    }
+
+    expect drops[0].size == 3 and drops[1] == drops[0]
+  })
+}
+
+// An operator rolls out three builds while it bans some, and a device keeps asking every node.
+fn banning_actions(take rng: random.Rng) -> List<Text> {
+  var actions = List<Text>()
+  for epoch in 1..=3 {
+    for _ in 0..rng.below(12) {
+      digest = "a{rng.between(1, 4)}"
+      at = if rng.chance(0.7) { "at n{rng.between(1, 3)}" } else { "" }
+      match rng.below(12) {
+        0 => actions.push("revoke {digest} {at}")
+        1 => actions.push("retire epoch {rng.below(4)} {at}")
+        2..=5 => {
+          actions.push("stage v2 {digest} epoch {epoch} {at}")
+          for canary in 1..=5 { actions.push("report c{canary} {digest} epoch {epoch}") }
+        }
+        else => actions.push("wait {rng.below(30)}")
+      }
+
+      for node in 1..=3 {
+        for tag in 0..=epoch { actions.push("report d1 {digest} epoch {tag} at n{node}") }
+      }
+    }
+  }
+
+  actions
+}
+
+fn number_in(word: Str) -> Int { word.trim_suffix(":").to_int() else panic("it's a number") }
+
+// Reads the transcript as a user would, without trusting the program's own audit.
+test "bans are only the operator's, are never undone, and end up at every node" (seed: u64)
+    with scenarios {
+  set_time_limit(120s)
+  with_tool(() => {
+    events = events_of("--seed {seed} --loss 40 --crash 2", banning_actions(random.new(seed)))
+    var revoked = Set<Text>(), highest_retirement = -1, reached = Map<Text, Int>()
+    var condemned = Set<(Text, Text)>(), retired_through = Map<Text, Int>()
+    for event in events {
+      match event.words().list() {
+        ["the", "operator", "revokes", digest, ..] => revoked.add(digest)
+        ["the", "operator", "retires", "epoch", epoch, ..] =>
+          highest_retirement = max(highest_retirement, number_in(epoch))
+        [node, "promoted", _, _, "for", "epoch", epoch] => reached[node] = number_in(epoch)
+        [node, "judged", _, measured, "in", "epoch", tag, verdict] => {
+          digest = measured.trim_prefix("(").trim_suffix(")")
+          epoch = number_in(tag)
+          edit retired = retired_through.get_or_insert(node, -1)
+          if verdict == "pass" { expect epoch > retired and not condemned.has((node, digest)) }
+          if verdict == "revoked" {
+            expect revoked.has(digest)
+            condemned.add((node, digest))
+          }
+
+          if verdict == "retired" {
+            expect epoch <= highest_retirement and epoch < reached[node]
+            retired = max(retired, epoch)
+          }
+        }
+        else => {}
+      }
+    }
+
+    last_retired = min(highest_retirement, (reached.get("n1") else 0) - 1)
+    var bans = ")"
+    if last_retired >= 0 { bans.add("; retired through epoch {last_retired}") }
+    if not revoked.is_empty() { bans.add("; revoked {revoked.keys().sorted().join(" ")}") }
+    expect events.last_items(3).all(event => event.ends_with(bans))
   })
 }
