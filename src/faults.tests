@@ -6,10 +6,10 @@ import tasks
 import ./collector { Collector }
 import ./firmware { Baseline }
 import ./fleet { Epoch, NodeId }
-import ./node { Entry, Message, Report }
+import ./node { Entry, Message, Report, ban_entry }
 import ./observer { Observer, Outside, three_canaries }
 import ./round { Candidate }
-import ./samples { v2, v3 }
+import ./samples { v1, v2, v3 }
 
 with Outside = Observer.new(), Log = FakeLog.new()
 
@@ -26,7 +26,7 @@ fn instruct(edit collector: Collector, entry: Entry) {
 fn judge(edit collector: Collector, report: Report) {
   Outside.note_report(report)
   reached = collector.node.epoch()
-  Outside.note_verdict(report, reached, collector.take_report(report))
+  Outside.note_verdict(collector.node.id, report, reached, collector.take_report(report))
   Outside.observe(collector.node)
 }
 
@@ -79,7 +79,7 @@ fn keep_running(id: NodeId, story: Story) {
   }
 }
 
-type Story = rivals | withdrawals
+type Story = rivals | withdrawals | bans
 
 fn run_node(id: NodeId, story: Story) {
   var collector = Collector.open("data", three_canaries, id)
@@ -87,6 +87,7 @@ fn run_node(id: NodeId, story: Story) {
   match story {
     :rivals => play_rivals(edit collector)
     :withdrawals => play_withdrawals(edit collector)
+    :bans => play_bans(edit collector)
   }
 }
 
@@ -164,4 +165,53 @@ test "if nothing fails, the first withdrawal is in time, and the second is too l
   expect Outside.has_judged(1, :pass)
     and Outside.has_judged(2, :drift)
     and Outside.has_judged(2, :unknown_epoch)
+}
+
+// Two devices report the first two baselines.
+fn judge_old_devices(edit collector: Collector) {
+  for epoch, measurement in [v1.digest, v2.baseline.digest] {
+    judge(edit collector, Report { device: :ordinary("d1"), epoch, measurement })
+  }
+}
+
+// Epoch 0 is retired ahead of time, and a revocation of v2 races with the votes for it. A node that
+// restarts isn't told of either again, but is offered v2 and asked for its verdicts.
+fn play_bans(edit collector: Collector) {
+  id = collector.node.id
+  if collector.node.journal.is_empty() {
+    if id == 0 { instruct(edit collector, ban_entry(:retirement(1))) }
+    if id == 2 {
+      instruct(edit collector, ban_entry(:revocation(v2.baseline.digest)))
+    }
+  }
+
+  offer(edit collector, 1, v2)
+  for _ in 0..2 {
+    judge_old_devices(edit collector)
+    talk(edit collector)
+  }
+
+  offer(edit collector, 2, v2)
+  judge_old_devices(edit collector)
+}
+
+test "whatever fails, a node keeps to each ban that it has heard" {
+  set_time_limit(120s)
+  sim.always(
+    () => Outside.keeps_rules(),
+    () => {
+      simulate(() => sim.each_index(3, id => keep_running(id, :bans)))
+    },
+  )
+}
+
+test "if nothing fails, the revocation is too late for epoch 1, and in time for epoch 2" {
+  sim.each_index(3, id => keep_running(id, :bans))
+  expect Outside.keeps_rules()
+  expect [0, 1, 2].all(id => Outside.has_reached(id, 1))
+  expect Outside.has_said(Entry { epoch: 1, fact: :refusal(2, v2) })
+  expect [0, 1, 2].all(canary => Outside.has_said(Entry { epoch: 2, fact: :refusal(canary, v2) }))
+  expect Outside.has_judged(0, :pass)
+    and Outside.has_judged(0, :retired)
+    and Outside.has_judged(1, :revoked)
 }
