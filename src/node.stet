@@ -3,7 +3,7 @@ import ./bans { Ban, Bans }
 import ./firmware { Baseline, Digest, Verdict }
 import ./fleet { Canary, Epoch, Fleet, NodeId, canary_name }
 import ./round { Candidate, Fact, Round, is_decided_by }
-import ./rules { is_lawful, may_follow, promotion_count }
+import ./rules { is_covered, is_lawful, knows_ban, may_follow, promotion_count }
 
 // A fact from the election for `epoch`. Bans are filed under epoch 0, which has no election.
 pub data Entry { epoch: Epoch, fact: Fact }
@@ -35,11 +35,8 @@ pub type Node {
   claim every epoch: Epoch, ban: Ban { not holds(@rounds, epoch, :ban(ban)) }
   claim every entry: Entry {
     @journal.has(entry)
-      == if entry.fact is :ban(ban) {
-        entry.epoch == 0 and @bans.heard.has(ban)
-      } else {
-        holds(@rounds, entry.epoch, entry.fact)
-      }
+      == (holds(@rounds, entry.epoch, entry.fact)
+        or (entry.epoch == 0 and entry.fact is :ban(ban) and @bans.heard.has(ban)))
   }
 
   // The winners are exactly the promotions that it knows of.
@@ -135,12 +132,31 @@ pub fn Node.baseline(self, epoch: Epoch) -> Baseline? {
 }
 
 // The highest epoch that's retired here. So is every earlier one.
-pub fn Node.retired_through(self) -> Epoch? { @bans.retired_through(@epoch()) }
+pub fn Node.retired_through(self) -> Epoch? {
+  claim every epoch: Epoch {
+    (result is some(highest) and epoch <= highest) == @has_retired(epoch)
+  }
+
+  @bans.retired_through(@epoch())
+}
+
+pub spec fn Node.has_retired(self, epoch: Epoch) -> Bool {
+  epoch < @winners.size and is_covered(@journal, epoch)
+}
+
+pub spec fn Node.has_revoked(self, digest: Digest) -> Bool {
+  knows_ban(@journal, :revocation(digest))
+}
 
 pub fn Node.judge(self, report: Report) -> Verdict {
   claim (result is :unknown_epoch) == (report.epoch > @epoch())
   claim (result is :pass | :retired | :revoked)
     == (@baseline(report.epoch) is some(baseline) and baseline.digest == report.measurement)
+  claim if result is :pass | :retired | :revoked {
+    (result is :revoked) == @has_revoked(report.measurement)
+  }
+
+  claim if result is :pass | :retired { (result is :retired) == @has_retired(report.epoch) }
 
   baseline = @baseline(report.epoch) else return :unknown_epoch
   verdict = firmware.compare(report.measurement, baseline)
@@ -256,9 +272,11 @@ fn Node.record(edit self, entry: Entry) -> Bool {
 pub fn Node.gossip(self) -> Message {
   claim result.from == @id
   claim every entry in result.entries { @journal.has(entry) }
+  claim every ban: Ban {
+    if knows_ban(@journal, ban) { knows_ban(result.entries, ban) }
+  }
 
-  var entries = List<Entry>()
-  for ban in @bans.heard { entries.push(ban_entry(ban)) }
+  var entries = @bans.heard.map(ban => ban_entry(ban))
   for epoch, round in @rounds {
     if epoch <= @epoch() { continue }
     for fact in round.facts { entries.push(Entry { epoch, fact }) }

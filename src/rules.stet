@@ -75,6 +75,11 @@ pub spec fn knows(known: [Entry], epoch: Epoch, fact: Fact) -> Bool {
 
 pub spec fn knows_ban(known: [Entry], ban: Ban) -> Bool { knows(known, 0, :ban(ban)) }
 
+// There is a retirement that covers the epoch.
+pub spec fn is_covered(known: [Entry], epoch: Epoch) -> Bool {
+  any last: Epoch { epoch <= last and knows_ban(known, :retirement(last)) }
+}
+
 // A round that holds one epoch's part of a journal allows just what these rules do.
 pub proof fn round_agrees(round: Round, bans: Bans, known: [Entry], epoch: Epoch, fact: Fact) {
   require every other: Fact { round.facts.has(other) == knows(known, epoch, other) }

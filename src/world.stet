@@ -6,7 +6,7 @@ import ./firmware { Baseline }
 import ./fleet { Canary, Epoch, Fleet, NodeId }
 import ./node { Entry, Message, Node, Report, ban_entry, holds }
 import ./round { Candidate }
-import ./rules { is_called_off, knows }
+import ./rules { is_called_off, is_covered, knows, knows_ban }
 
 pub type World {
   pub readonly fleet: Fleet,
@@ -125,6 +125,49 @@ pub proof fn one_baseline_for_each_epoch(world: World, a: Node, b: Node, report:
   }
 }
 
+// A node that has ever heard a revocation doesn't pass that digest now, in any epoch.
+pub proof fn revoked_for_good(world: World, before: Node, report: Report) {
+  require world.past.has(before), knows_ban(before.journal, :revocation(report.measurement))
+  claim world.nodes[before.id].judge(report) is not :pass
+}
+
+// A node at which an epoch was ever retired doesn't pass any report of that epoch now.
+pub proof fn retired_for_good(world: World, before: Node, last: Epoch, report: Report) {
+  require world.past.has(before), knows_ban(before.journal, :retirement(last))
+  require report.epoch <= last, report.epoch < before.epoch()
+  claim world.nodes[before.id].judge(report) is not :pass
+
+  // The node still has the retirement, and the promotion that took it past the epoch.
+  now = world.nodes[before.id]
+  promotion = Entry { epoch: before.epoch(), fact: :promoted(before.winners[before.epoch() - 1]) }
+  prove before.journal.has(promotion)
+  prove now.journal.has(promotion)
+  prove knows_ban(now.journal, :retirement(last))
+  prove now.has_retired(report.epoch)
+}
+
+// Nothing is judged revoked or retired unless the operator said so, and nor is a node's own epoch
+// ever retired.
+pub proof fn the_operator_banned_it(world: World, node: Node, report: Report) {
+  require world.past.has(node)
+  claim if node.judge(report) is :revoked {
+    knows_ban(world.instructions, :revocation(report.measurement))
+  }
+
+  claim if node.judge(report) is :retired {
+    is_covered(world.instructions, report.epoch) and report.epoch < node.epoch()
+  }
+}
+
+// Nodes that are in the same epoch, and have heard the same bans, give the same verdicts.
+pub proof fn same_bans_same_verdict(world: World, a: Node, b: Node, report: Report) {
+  require world.past.has(a), world.past.has(b), a.epoch() == b.epoch()
+  require every ban: Ban { knows_ban(a.journal, ban) == knows_ban(b.journal, ban) }
+  claim a.judge(report) == b.judge(report)
+
+  if report.epoch <= a.epoch() { one_baseline_for_each_epoch(world, a, b, report) }
+}
+
 // Each baseline after the first was reported for its epoch by more than half of the canaries, and
 // by at least the quorum.
 pub proof fn a_quorum_matched(world: World, node: Node, epoch: Epoch, baseline: Baseline) {
@@ -230,6 +273,25 @@ pub proof fn no_vote_once_withdrawn(
   no_vote_once_called_off(world, home, node, epoch, canary, candidate)
 }
 
+// Once a node has heard a revocation, it casts no new vote for any candidate with that digest, in
+// any epoch.
+pub proof fn no_vote_once_revoked(
+  world: World,
+  home: Node,
+  node: Node,
+  epoch: Epoch,
+  canary: Canary,
+  candidate: Candidate,
+) {
+  require world.past.has(home), world.past.has(node), home.id == world.fleet.home(canary)
+  require knows_ban(home.journal, :revocation(candidate.baseline.digest))
+  claim if knows(node.journal, epoch, :vote(canary, candidate)) {
+    knows(home.journal, epoch, :vote(canary, candidate))
+  }
+
+  no_vote_once_called_off(world, home, node, epoch, canary, candidate)
+}
+
 // A candidate is never promoted if it's called off in time, which is when too few canaries are left
 // to make a quorum.
 pub proof fn called_off_in_time(world: World, node: Node, epoch: Epoch, candidate: Candidate) {
@@ -294,6 +356,14 @@ pub proof fn dropped_for_cause(world: World, node: Node, epoch: Epoch, candidate
       canary,
       candidate,
     )
+    called_off_by_operator(world, world.fleet.home(canary), epoch, candidate)
+  }
+}
+
+proof fn called_off_by_operator(world: World, id: NodeId, epoch: Epoch, candidate: Candidate) {
+  require id < world.nodes.size
+  claim if is_called_off(world.nodes[id].journal, epoch, candidate) {
+    is_called_off(world.instructions, epoch, candidate)
   }
 }
 
