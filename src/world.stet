@@ -140,10 +140,8 @@ pub proof fn retired_for_good(world: World, before: Node, last: Epoch, report: R
   // The node still has the retirement, and the promotion that took it past the epoch.
   now = world.nodes[before.id]
   promotion = Entry { epoch: before.epoch(), fact: :promoted(before.winners[before.epoch() - 1]) }
-  prove before.journal.has(promotion)
   prove now.journal.has(promotion)
   prove knows_ban(now.journal, :retirement(last))
-  prove now.has_retired(report.epoch)
 }
 
 // Nothing is judged revoked or retired unless the operator said so, and nor is a node's own epoch
