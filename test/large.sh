@@ -27,6 +27,13 @@ done >> long.txt
 "$PROGRAM" long.txt --seed 1 --loss 50 > out
 expect_nodes 3 300
 
+# The same history, with a retirement and a revocation in each epoch that only one node is told of.
+sed 's/^stage v\([0-9]*\) .*/&\nretire epoch \1 at n1\nrevoke f\1 at n2/' long.txt > bans.txt
+"$PROGRAM" bans.txt --seed 1 --loss 50 > out
+revoked=$(seq 300 | sed 's/^/f/' | LC_ALL=C sort | paste -sd ' ')
+expect_nodes 3 300
+[ "$(grep -c "; retired through epoch 299; revoked $revoked\$" out)" = 3 ]
+
 # The nodes' logs are removed even if the reader goes away in the middle of a run.
 "$PROGRAM" long.txt --seed 1 2> err | head -n 2 > out
 [ ! -s err ]
