@@ -1,15 +1,18 @@
 # Notes
 
 ## Open questions
-- **May the message for an unknown script line change?** Scripts without `retire` or `revoke` are to
-  print just what they did. But that message lists the lines that a script may have, and would be
-  wrong without those two, so it now names them. Its line number and exit code are the same.
+- **May a staging's quorum be half of the canaries or fewer?** The ticket lets Q be lower than
+  `--quorum`, and gives no floor. But SPEC.md says that a quorum is always more than half (rule 2).
+  With less, two builds could each win one epoch on different canaries, which breaks rule 1. So such
+  a Q is refused as a script mistake. With the default `--quorum`, which is the smallest majority, Q
+  can't go any lower: to leave room for urgent fixes, run with a higher `--quorum`.
 
 ## Rules that must always hold
 1. No two nodes ever judge reports of the same epoch against different baselines, whatever crashes
    and whatever is lost. Nor does one node change its mind about an epoch's baseline.
-2. No candidate is promoted until the operator has staged it for that epoch and a quorum of different
-   canaries has matched it, and a quorum is always more than half of the canaries.
+2. No candidate is promoted until the operator has staged it for that epoch and its own quorum of
+   different canaries has matched it. That's the one that its staging gave, or else `--quorum`, at
+   every node and after any restart. A quorum is always more than half of the canaries.
 3. A report of an epoch that the node hasn't reached is unknown-epoch. Whether any other is drift
    depends only on the measurement and that epoch's baseline, so all nodes that have reached the
    epoch agree on it.
@@ -18,8 +21,8 @@
    dropped, no node ever promotes it.
 5. A node that restarts remembers everything that it has told anyone.
 6. Once the faults stop, every node reaches the same epoch and gives the same verdict for the same
-   report, and a candidate that a quorum matched is promoted, unless it was withdrawn, replaced or
-   revoked.
+   report, and the next epoch's candidate is promoted if its own quorum matched it, unless it was
+   withdrawn, replaced or revoked.
 7. The same seed, options and script always give the same run.
 8. A node that has heard a revocation never again passes that digest, and a node never again passes
    an epoch that's retired there, whatever crashes.
@@ -30,8 +33,9 @@
 - A report is judged against the baseline of the epoch that it's tagged with. So a device that never
   upgrades, and says so, passes until that epoch is retired or its digest is revoked.
 - A withdrawal is a request, since a node that's out of reach may have promoted the candidate
-  already. It succeeds unless a quorum voted before their nodes heard of it, and the operator is told
-  if it came too late.
+  already. It succeeds unless the candidate's own quorum voted before their nodes heard of it, and
+  the operator is told if it came too late.
+- A withdrawn, replaced or revoked candidate is dropped as soon as its own quorum is out of reach.
 - A later candidate for an epoch replaces an earlier one, just as if the earlier had been withdrawn.
 - A match doesn't expire. It counts for that digest and that epoch, even if it came before the
   candidate was staged, or the canary reports something else afterward. So a build can be promoted
@@ -50,6 +54,12 @@
   the withdrawal before the staging. Nor does revoking its digest.
 - Each `stage` line makes a new candidate, even of the same build. If an earlier staging of that name
   and digest wins the epoch, withdrawing the later one is reported as too late.
+- A quorum belongs to one staging, so a build that's staged again without one needs `--quorum`.
+  Staging it again with a higher one is only a request too: the earlier staging still wins if its
+  own quorum voted first, and the later one is then passed over.
+- A staging's line shows its quorum whenever the script gave one, even one that equals `--quorum`.
+  Withdrawals and the nodes' logs don't show it.
+- An error message that lists a script's forms names all that there are today.
 - Retirements and revocations travel in gossip, and not in promotion notices. So a node that's
   catching up may pass a revoked baseline until the next gossip reaches it.
 - A node logs each different retirement once, even one that a higher one already covers.
