@@ -1,3 +1,4 @@
+import codec
 import sim
 import system { FakeDisk, FakeLog }
 import ./node { ban_entry }
@@ -21,6 +22,25 @@ test "votes and promotions survive a power failure" {
   Disk.restart(each(0..9))
   expect Collector.open("data", fleet, 0).node == before
   expect before.knows(Entry { epoch: 1, fact: :vote(0, v2) })
+}
+
+test "a candidate's own quorum survives a power failure" {
+  fleet = Fleet { ..five_canaries, nodes: 1 }
+  boot = Candidate { ..v2, quorum: 5 }
+  for canary in 0..5 {
+    var collector = Collector.open("data", fleet, 0)
+    if canary == 0 { collector.learn(Entry { epoch: 1, fact: :staged(boot) }) }
+    expect collector.take_report(match_of(canary, boot)) == :unknown_epoch
+    Disk.restart(0)
+  }
+
+  expect Collector.open("data", fleet, 0).node.winners == [boot]
+}
+
+test "a staging that was saved before they had quorums needs the fleet's" {
+  saved = codec.from_hex("81abeda1025462bdf4c14b0f82b416ba750182df30f9ac42763242623201")
+    else panic("it's hex")
+  expect bytes.try_decode<Step>(saved) == Step { entries: [Entry { epoch: 1, fact: :staged(v2) }] }
 }
 
 test "a restarted node doesn't vote against itself" {

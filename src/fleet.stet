@@ -20,6 +20,9 @@ pub fn majority(canaries: Count) -> Count {
   canaries / 2 + 1
 }
 
+// Whether so many canaries can be a quorum. Any two that can share a canary, whatever their sizes.
+pub fn is_quorum(count: Count, canaries: Count) -> Bool { count <= canaries < 2 * count }
+
 // The only node that may cast this canary's ballots.
 pub fn Fleet.home(self, canary: Canary) -> NodeId {
   claim result < @nodes
@@ -36,6 +39,12 @@ test majority {
   2 => 2
   4 => 3
   5 => 3
+}
+
+test "a quorum is more than half of the canaries, and at most all of them" {
+  counts: List<Count> = [1, 2, 3, 4, 5, 6]
+  expect counts.filter(count => is_quorum(count, 4)) == [3, 4]
+  expect counts.filter(count => is_quorum(count, 5)) == [3, 4, 5]
 }
 
 test "canaries are dealt out to the nodes in turn" {

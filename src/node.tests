@@ -1,4 +1,5 @@
 import random
+import ./fleet { Count }
 import ./samples { five_canaries, v1, v2, v3 }
 
 fn three_nodes() -> List<Node> { List.filled_by(3, id => Node.new(five_canaries, id)) }
@@ -134,6 +135,30 @@ test "the later candidate wins a split vote" {
   expect nodes.all(node => node.winners == [v3])
 }
 
+test "a build that's staged again with a lower quorum wins on the matches that it has" {
+  lower = Candidate { ..v2, serial: 2, quorum: 4 }
+  var nodes = three_nodes()
+  nodes[0].stage(1, Candidate { ..v2, quorum: 5 })
+  nodes[1].hear_matches([0, 1, 2, 3], 1, v2)
+  talk(edit nodes)
+  expect nodes.all(node => node.epoch() == 0)
+
+  nodes[each(0..3)].stage(1, lower)
+  talk(edit nodes)
+  expect nodes.all(node => node.winners == [lower])
+}
+
+test "a node that never heard the staging takes a promotion by its lower quorum" {
+  urgent = Candidate { ..v2, quorum: 3 }
+  var nodes = List.filled_by(3, id => Node.new(Fleet { ..five_canaries, quorum: 5 }, id))
+  nodes[0].stage(1, urgent)
+  nodes[0].hear_matches([0, 1, 3], 1, v2)
+  talk(edit nodes, among: [0, 1])
+  talk(edit nodes)
+  expect nodes[2].winners == [urgent]
+  expect not nodes[2].knows(Entry { epoch: 1, fact: :staged(urgent) })
+}
+
 test "a journal restores its node, unless it breaks the rules" {
   var nodes = three_nodes()
   nodes[0].stage(1, v2)
@@ -151,9 +176,10 @@ test "a journal restores its node, unless it breaks the rules" {
 test "a report leaves nothing undecided" (seed: u64) {
   var rng = random.new(seed)
   var node = Node.new(Fleet { ..five_canaries, nodes: rng.between(1, 2) }, 0)
+  candidates = [v2, v3, Candidate { ..v2, serial: 3, quorum: Count(rng.between(3, 5)) }]
   for _ in 0..60 {
     epoch = rng.between(1, 3)
-    candidate = if rng.chance(0.5) { v2 } else { v3 }
+    candidate = candidates[rng.below(3)]
     match rng.below(20) {
       0..=2 => node.stage(epoch, candidate)
       3 => node.withdraw(epoch, candidate)

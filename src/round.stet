@@ -1,15 +1,18 @@
 // The election of one epoch's baseline, as one node sees it.
 //
 // A canary's home node casts one ballot for it on each candidate, either a vote or a refusal, and
-// never takes it back. A quorum of votes promotes the candidate. So many refusals that a quorum is
-// out of reach drop it. A canary that has voted can't vote for another candidate until the first is
-// dropped, and any two quorums share a canary, so at most one candidate wins.
+// never takes it back. Its own quorum of votes promotes the candidate. So many refusals that this
+// is out of reach drop it. A canary that has voted can't vote for another candidate until the first
+// is dropped, and any two quorums share a canary, so at most one candidate wins.
 import ./bans { Ban, Bans }
 import ./firmware { Baseline, Digest }
-import ./fleet { Canary, Fleet, NodeId }
+import ./fleet { Canary, Count, Fleet, NodeId, is_quorum }
 
-// The operator numbers each staging, so a baseline that's staged again is a new candidate.
-pub data Candidate { serial: Size, baseline: Baseline }
+// The operator numbers each staging, so a baseline that's staged again is a new candidate. Its
+// quorum, if the staging gave one, goes with it in every ballot, so no node can go by another.
+pub data Candidate { serial: Size, baseline: Baseline, quorum: Count? = none }
+
+pub fn Candidate.votes_needed(self, fleet: Fleet) -> Count { @quorum else fleet.quorum }
 
 // Something that stays true once it's true, so it does no harm to hear it late or twice.
 pub type Fact =
@@ -68,11 +71,18 @@ pub type Round {
 
   // It has seen the ballots for each outcome.
   claim every candidate: Candidate {
-    if @facts.has(:promoted(candidate)) { vote_count(@fleet, @facts, candidate) >= @fleet.quorum }
+    if @facts.has(:promoted(candidate)) {
+      vote_count(@fleet, @facts, candidate) >= candidate.votes_needed(@fleet)
+    }
   }
   claim every candidate: Candidate {
     if @facts.has(:dropped(candidate)) {
-      refusal_count(@fleet, @facts, candidate) > @fleet.canaries - @fleet.quorum
+      refusal_count(@fleet, @facts, candidate) > @fleet.canaries - candidate.votes_needed(@fleet)
+    }
+  }
+  claim every candidate: Candidate {
+    if @facts.has(:promoted(candidate)) or @facts.has(:dropped(candidate)) {
+      is_quorum(candidate.votes_needed(@fleet), @fleet.canaries)
     }
   }
 
@@ -150,10 +160,18 @@ pub fn Round.allows(self, fact: Fact, bans: Bans) -> Bool {
     :staged(_) | :withdrawal(_) | :measured(_, _) => true
     :vote(canary, candidate) => not @is_home_of(canary) or @may_vote(canary, candidate, bans)
     :refusal(canary, candidate) => not @is_home_of(canary) or @may_refuse(canary, candidate, bans)
-    :dropped(candidate) => @refusals(candidate) > @fleet.canaries - @fleet.quorum
-    :promoted(candidate) => @votes(candidate) >= @fleet.quorum
+    :dropped(candidate) =>
+      @quorum_of(candidate) is some(quorum) and @refusals(candidate) > @fleet.canaries - quorum
+    :promoted(candidate) => @quorum_of(candidate) is some(quorum) and @votes(candidate) >= quorum
     :ban(_) => false
   }
+}
+
+// Returns none if the candidate asks for a number that can't be a quorum. No script stages such a
+// one, but a node doesn't take that on trust, since it could give an epoch two winners.
+fn Round.quorum_of(self, candidate: Candidate) -> Count? {
+  needed = candidate.votes_needed(@fleet)
+  if is_quorum(needed, @fleet.canaries) { needed } else { none }
 }
 
 fn Round.is_home_of(self, canary: Canary) -> Bool { @fleet.home(canary) == @node }

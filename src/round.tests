@@ -74,6 +74,40 @@ test "a promotion takes a quorum of different canaries, for the same candidate" 
   expect round.record(:promoted(v2), no_bans)
 }
 
+// Records the same ballot for one canary after another, and returns how many the outcome took.
+fn ballots_until(outcome: Fact, fleet: Fleet, candidate: Candidate) -> Int? {
+  var round = Round.new(fleet, 0)
+  expect round.record(:staged(candidate), no_bans)
+  if outcome is :dropped(_) { expect round.record(:withdrawal(candidate), no_bans) }
+  for canary in 0..fleet.canaries {
+    if round.allows(outcome, no_bans) { return canary }
+    expect round.record(:measured(canary, candidate.baseline.digest), no_bans)
+    ballot: Fact = if outcome is :dropped(_) {
+      :refusal(canary, candidate)
+    } else {
+      :vote(canary, candidate)
+    }
+
+    expect round.record(ballot, no_bans)
+  }
+
+  if round.allows(outcome, no_bans) { fleet.canaries } else { none }
+}
+
+test "a candidate's own quorum decides both outcomes, whatever the fleet's is" {
+  fleet = Fleet { ..five_canaries, quorum: each(3, 4, 5) }
+  (quorum, refusals) = each((Count(3), 3), (4, 2), (5, 1))
+  candidate = Candidate { ..v2, quorum }
+  expect ballots_until(:promoted(candidate), fleet, candidate) == quorum
+  expect ballots_until(:dropped(candidate), fleet, candidate) == refusals
+}
+
+test "a number that can't be a quorum decides nothing" {
+  candidate = Candidate { ..v2, quorum: Count(each(1, 2, 6)) }
+  outcome = each(Fact.promoted(candidate), :dropped(candidate))
+  expect ballots_until(outcome, five_canaries, candidate) is none
+}
+
 test "a node proposes votes for its own canaries, and only in the next epoch" {
   round = round_with([:staged(v2)])
   expect round.proposals(no_bans, true) == [:vote(0, v2), :vote(3, v2), :dropped(v2), :promoted(v2)]

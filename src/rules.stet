@@ -34,14 +34,26 @@ spec fn has_grounds(fleet: Fleet, id: NodeId, known: [Entry], epoch: Epoch, fact
       fleet.home(canary) != id or may_vote(known, epoch, canary, candidate)
     :refusal(canary, candidate) =>
       fleet.home(canary) != id or may_refuse(known, epoch, canary, candidate)
-    :dropped(candidate) => range_list(0, fleet.canaries)
-        .count(canary => knows(known, epoch, :refusal(canary, candidate)))
-      > fleet.canaries - fleet.quorum
-    :promoted(candidate) => range_list(0, fleet.canaries)
-        .count(canary => knows(known, epoch, :vote(canary, candidate)))
-      >= fleet.quorum
+    :dropped(candidate) => has_sound_quorum(fleet, candidate)
+      and range_list(0, fleet.canaries)
+          .count(canary => knows(known, epoch, :refusal(canary, candidate)))
+        > fleet.canaries - own_quorum(fleet, candidate)
+    :promoted(candidate) => has_sound_quorum(fleet, candidate)
+      and range_list(0, fleet.canaries)
+          .count(canary => knows(known, epoch, :vote(canary, candidate)))
+        >= own_quorum(fleet, candidate)
     :ban(_) => false
   }
+}
+
+// The one that the staging gave takes the place of the fleet's, whether it's higher or lower.
+pub spec fn own_quorum(fleet: Fleet, candidate: Candidate) -> Int {
+  if candidate.quorum is some(given) { given } else { fleet.quorum }
+}
+
+spec fn has_sound_quorum(fleet: Fleet, candidate: Candidate) -> Bool {
+  2 * own_quorum(fleet, candidate) > fleet.canaries
+    and own_quorum(fleet, candidate) <= fleet.canaries
 }
 
 spec fn may_vote(known: [Entry], epoch: Epoch, canary: Canary, candidate: Candidate) -> Bool {

@@ -6,7 +6,7 @@ import ./firmware { Baseline }
 import ./fleet { Canary, Epoch, Fleet, NodeId }
 import ./node { Entry, Message, Node, Report, ban_entry, holds }
 import ./round { Candidate }
-import ./rules { is_called_off, is_covered, knows, knows_ban }
+import ./rules { is_called_off, is_covered, knows, knows_ban, own_quorum }
 
 pub type World {
   pub readonly fleet: Fleet,
@@ -167,10 +167,10 @@ pub proof fn same_bans_same_verdict(world: World, a: Node, b: Node, report: Repo
 }
 
 // Each baseline after the first was reported for its epoch by more than half of the canaries, and
-// by at least the quorum.
+// by at least the quorum of the staging that won.
 pub proof fn a_quorum_matched(world: World, node: Node, epoch: Epoch, baseline: Baseline) {
   require world.past.has(node), epoch > 0, node.baseline(epoch) == baseline
-  claim match_count(world, epoch, baseline) >= world.fleet.quorum
+  claim match_count(world, epoch, baseline) >= own_quorum(world.fleet, node.winners[epoch - 1])
   claim 2 * match_count(world, epoch, baseline) > world.fleet.canaries
 
   winner = node.winners[epoch - 1]
@@ -182,7 +182,8 @@ pub proof fn a_quorum_matched(world: World, node: Node, epoch: Epoch, baseline: 
   }
 }
 
-// Each baseline after the first was staged by the operator, for that very epoch.
+// Each baseline after the first was staged by the operator, for that very epoch and with the quorum
+// that it won by.
 pub proof fn the_operator_staged_it(world: World, node: Node, epoch: Epoch) {
   require world.past.has(node), 1 <= epoch <= node.epoch()
 
@@ -291,13 +292,13 @@ pub proof fn no_vote_once_revoked(
 }
 
 // A candidate is never promoted if it's called off in time, which is when too few canaries are left
-// to make a quorum.
+// to make its quorum.
 pub proof fn called_off_in_time(world: World, node: Node, epoch: Epoch, candidate: Candidate) {
   spec canaries = range_list(0, world.fleet.canaries)
 
   require world.past.has(node)
   require canaries.count(canary => was_warned(world, canary, epoch, candidate))
-    > world.fleet.canaries - world.fleet.quorum
+    > world.fleet.canaries - own_quorum(world.fleet, candidate)
 
   claim node.winners.get(epoch - 1) != candidate
 

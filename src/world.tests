@@ -2,6 +2,7 @@
 // badly things went before.
 import random
 import ./firmware { Verdict }
+import ./fleet { Count }
 import ./samples { v1 }
 
 type FewNodes = Int where 1 <= it <= 4
@@ -10,6 +11,12 @@ type FewCanaries = Int where 1 <= it <= 5
 fn candidate_numbered(serial: Size) -> Candidate {
   digest = firmware.parse_digest("{serial}") else panic("decimal digits are hex digits")
   Candidate { serial, baseline: Baseline { name: "v{serial}", digest } }
+}
+
+// A staging gives any quorum that the fleet allows, or none.
+fn World.draw_candidate(self, edit rng: random.Rng, serial: Size) -> Candidate {
+  quorum = Count(rng.between(@fleet.canaries / 2 + 1, @fleet.canaries))
+  Candidate { ..candidate_numbered(serial), quorum: if rng.chance(0.5) { quorum } else { none } }
 }
 
 fn World.report_match(edit self, id: NodeId, canary: Canary, epoch: Epoch, candidate: Candidate) {
@@ -25,10 +32,10 @@ fn Node.verdicts(self) -> List<Verdict> {
 }
 
 // Three candidates compete for two epochs, and even the oldest messages may still arrive.
-fn World.take_random_step(edit self, edit rng: random.Rng) {
+fn World.take_random_step(edit self, edit rng: random.Rng, rivals: [Candidate]) {
   id = rng.below(@fleet.nodes)
   epoch = rng.between(1, 2)
-  candidate = candidate_numbered(rng.below(3))
+  candidate = rivals[rng.below(3)]
   match rng.below(21) {
     0..=1 => @stage(id, epoch, candidate)
     2 => @withdraw(id, epoch, candidate)
@@ -68,16 +75,17 @@ test "after any history, the nodes agree, and a new candidate that a quorum matc
   quorum = if is_unanimous { canaries } else { canaries / 2 + 1 }
   var world = World.new(Fleet { nodes, canaries, quorum, first_baseline: v1 })
   var rng = random.new(seed)
-  for _ in 0..rng.below(120) { world.take_random_step(edit rng) }
+  rivals = List.filled_by(3, serial => world.draw_candidate(edit rng, serial))
+  for _ in 0..rng.below(120) { world.take_random_step(edit rng, rivals) }
   world.settle()
   winners = world.nodes[0].winners
   expect world.nodes.all(node => node.winners == winners)
   expect world.nodes.all(node => node.verdicts() == world.nodes[0].verdicts())
 
   epoch = winners.size + 1
-  fresh = candidate_numbered(3)
+  fresh = world.draw_candidate(edit rng, 3)
   world.stage(rng.below(nodes), epoch, fresh)
-  for canary in rng.sample(List.filled_by(canaries, canary => canary), quorum) {
+  for canary in rng.sample(List.filled_by(canaries, canary => canary), fresh.quorum else quorum) {
     world.report_match(rng.below(nodes), canary, epoch, fresh)
   }
 
