@@ -21,7 +21,7 @@ pub table Violation | message: Str {
 }
 
 pub type Audit {
-  quorum: Int,
+  usual_quorum: Int,  // For a staging that gives none.
   baselines: Map<Epoch, Baseline>,
   staged: Map<Epoch, Set<Candidate>> = Map(),
   withdrawn: Set<(Epoch, Candidate)> = Set(),
@@ -41,7 +41,7 @@ pub spec fn has_objected() -> Bool {
 }
 
 pub fn Audit.new(fleet: Fleet) -> Audit {
-  Audit { quorum: fleet.quorum, baselines: Map.of_pairs([(Epoch(0), fleet.first_baseline)]) }
+  Audit { usual_quorum: fleet.quorum, baselines: Map.of_pairs([(Epoch(0), fleet.first_baseline)]) }
 }
 
 // Notes an instruction as the operator gives it, whether or not it reaches any node.
@@ -106,7 +106,9 @@ pub fn Audit.check_entry(edit self, node: Node, entry: Entry) {
     if not is_staged { fail Violation.unstaged_winner }
     @check_outcome(entry.epoch, candidate, true)
     baseline = node.baseline(entry.epoch) else fail Violation.two_baselines
-    @check_baseline(entry.epoch, baseline)
+    if @baselines.get_or_insert(entry.epoch, baseline) != baseline { fail Violation.two_baselines }
+    if baseline != candidate.baseline { fail Violation.two_baselines }
+    if not @is_matched(entry.epoch, candidate) { fail Violation.no_quorum }
   }
 }
 
@@ -125,10 +127,10 @@ fn Audit.check_outcome(edit self, epoch: Epoch, candidate: Candidate, is_promote
   }
 }
 
-fn Audit.check_baseline(edit self, epoch: Epoch, baseline: Baseline) {
-  if @baselines.get_or_insert(epoch, baseline) != baseline { fail Violation.two_baselines }
-  canaries = @matches.get((epoch, baseline.digest)) else fail Violation.no_quorum
-  if canaries.size < @quorum { fail Violation.no_quorum }
+// Whether the candidate's own quorum of different canaries has reported it for the epoch.
+fn Audit.is_matched(self, epoch: Epoch, candidate: Candidate) -> Bool {
+  canaries = @matches.get((epoch, candidate.baseline.digest)) else return false
+  canaries.size >= (candidate.quorum else @usual_quorum)
 }
 
 pub fn check_restart(crashed: Node, restarted: Node) {
@@ -148,7 +150,5 @@ pub fn Audit.check_settled(self, node: Node) {
   if @baselines.has(next) { fail Violation.stalled }
 
   newest = @newest(next) else return
-  is_matched =
-    @matches.get((next, newest.baseline.digest)) is some(canaries) and canaries.size >= @quorum
-  if is_matched and not @was_promoted.has((next, newest)) { fail Violation.stalled }
+  if @is_matched(next, newest) and not @was_promoted.has((next, newest)) { fail Violation.stalled }
 }

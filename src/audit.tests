@@ -1,4 +1,5 @@
 // Real nodes break no rules, so these tests mislead the audit with nodes from separate fleets.
+import ./fleet { Count }
 import ./node { ban_entry }
 import ./samples { match_of, v1, v2, v3 }
 
@@ -98,6 +99,40 @@ test "a node that's left behind is caught" {
   audit.see_promotion(v2)
   expect audit.check_settled(Node.new(pair, 0)) fails :stalled
   expect audit.check_settled(node_with(v2, [0, 1])) succeeds
+}
+
+// An audit of five canaries, which has seen the candidate staged, and so many of them match it.
+fn audit_of_five(usual_quorum: Count, candidate: Candidate, match_count: Size) -> Audit {
+  var audit = Audit.new(Fleet { ..pair, canaries: 5, quorum: usual_quorum })
+  audit.see_instruction(Entry { epoch: 1, fact: :staged(candidate) })
+  audit.see_matches(candidate, List.filled_by(match_count, canary => canary))
+  audit
+}
+
+test "a candidate is held to its own quorum, and is owed a promotion once it has it" {
+  candidate = Candidate { ..v2, quorum: 4 }
+  usual_quorum = Count(each(3, 5))
+  promotion = Entry { epoch: 1, fact: :promoted(candidate) }
+
+  var short = audit_of_five(usual_quorum, candidate, 3)
+  expect short.check_settled(Node.new(pair, 0)) succeeds
+  expect short.check_entry(node_with(v2, [0, 1]), promotion) fails :no_quorum
+
+  var enough = audit_of_five(usual_quorum, candidate, 4)
+  expect enough.check_settled(Node.new(pair, 0)) fails :stalled
+  expect enough.check_entry(node_with(v2, [0, 1]), promotion) succeeds
+}
+
+test "a winner that has lost its staging's quorum is caught" {
+  var audit = audit_of_five(3, Candidate { ..v2, quorum: 5 }, 3)
+  expect audit.see_promotion(v2) fails :unstaged_winner
+}
+
+test "a node whose baseline isn't the candidate that it promoted is caught" {
+  var audit = audit_with([v2, v3])
+  audit.see_matches(v2, [0, 1])
+  promotion = Entry { epoch: 1, fact: :promoted(v2) }
+  expect audit.check_entry(node_with(v3, [0, 1]), promotion) fails :two_baselines
 }
 
 // The operator gives the ban, and it reaches node 0.
