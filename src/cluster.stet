@@ -53,12 +53,12 @@ pub fn Cluster.perform(edit self, action: Action) {
   with Log = @log_fields() {
     match action {
       :stage(staging, at) => {
-        transcript.instruction(@now, "stages", staging, at)
+        transcript.staging(@now, staging, at)
         @was_withdrawn[staging] = false
         @instruct(Entry { epoch: staging.epoch, fact: :staged(staging.candidate) }, at)
       }
       :withdraw(staging, at) => {
-        transcript.instruction(@now, "withdraws", staging, at)
+        transcript.withdrawal(@now, staging, at)
         @was_withdrawn[staging] = true
         @instruct(Entry { epoch: staging.epoch, fact: :withdrawal(staging.candidate) }, at)
       }

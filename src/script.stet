@@ -1,7 +1,7 @@
 // The operator's script, which has the first baseline and then one action on each line.
 import ./bans { Ban }
 import ./firmware { Baseline, Digest }
-import ./fleet { Count, Epoch, NodeId }
+import ./fleet { Count, Epoch, NodeId, is_quorum }
 import ./node { Device, Report }
 import ./round { Candidate }
 
@@ -23,7 +23,7 @@ pub data Script { first_baseline: Baseline, actions: List<Action> }
 pub table Problem | message: Str {
   no_baseline     | "a script begins with `baseline NAME DIGEST`"
   bad_action      | "expected stage, withdraw, retire, revoke, report, crash, restart, wait or show"
-  bad_stage       | "expected `stage NAME DIGEST epoch N [at NODE]`"
+  bad_stage       | "expected `stage NAME DIGEST epoch N [quorum Q] [at NODE]`"
   bad_withdraw    | "expected `withdraw NAME [at NODE]`"
   bad_retire      | "expected `retire epoch N [at NODE]`"
   bad_revoke      | "expected `revoke DIGEST [at NODE]`"
@@ -32,6 +32,7 @@ pub table Problem | message: Str {
   bad_name        | "a name can't have control characters"
   bad_digest      | "a digest has only hex digits"
   bad_number      | "expected a whole number from 0 to 2^56"
+  bad_quorum      | "a quorum is a whole number, over half of the canaries and at most all of them"
   first_epoch     | "epoch 0 already has its baseline"
   no_such_node    | "the fleet has no such node (see --nodes)"
   no_such_canary  | "the fleet has no such canary (see --canaries)"
@@ -68,11 +69,14 @@ pub fn parse(text: Str, nodes: Count, canaries: Count) -> Script {
 fn Parser.action(edit self, words: [Str], line_index: Size) -> Action {
   match words {
     ["stage", name, digest, "epoch", number, ..] => {
-      candidate = Candidate { serial: line_index, baseline: parse_baseline(name, digest) }
-      staging = Staging { epoch: parse_number(number), candidate }
-      if staging.epoch == 0 { fail Problem.first_epoch }
+      baseline = parse_baseline(name, digest)
+      epoch = parse_number(number)
+      if epoch == 0 { fail Problem.first_epoch }
+      quorum = if words[5..] is ["quorum", count, ..] { @quorum(count) } else { none }
+      rest = if quorum is none { words[5..] } else { words[7..] }
+      staging = Staging { epoch, candidate: Candidate { serial: line_index, baseline, quorum } }
       @latest[name] = staging
-      :stage(staging, @target(words[5..], :bad_stage))
+      :stage(staging, @target(rest, :bad_stage))
     }
     ["withdraw", name, ..] => {
       staging = @latest.get(name) else fail Problem.not_staged
@@ -99,6 +103,13 @@ fn Parser.action(edit self, words: [Str], line_index: Size) -> Action {
     ["crash" | "restart" | "wait" | "show", ..] => fail Problem.bad_operands
     else => fail Problem.bad_action
   }
+}
+
+fn Parser.quorum(self, word: Str) -> Count {
+  number = word.parse_digits(10) else fail Problem.bad_quorum
+  count = Count.of(number) else fail Problem.bad_quorum
+  if not is_quorum(count, @canaries) { fail Problem.bad_quorum }
+  count
 }
 
 fn Parser.target(self, rest: [Str], problem: Problem) -> NodeId? {

@@ -53,6 +53,14 @@ test "a name that's staged again is a new candidate, and is the one that's withd
   expect first.candidate.serial < second.candidate.serial and withdrawn == second
 }
 
+test "a quorum belongs to the one staging that gives it, and to its withdrawal" {
+  text = "baseline v1 a1\nstage v2 b2 epoch 1 quorum 4 at n2\nwithdraw v2\nstage v2 b2 epoch 1"
+  first = Staging { epoch: 1, candidate: Candidate { ..v2, quorum: 4 } }
+  second = Staging { epoch: 1, candidate: Candidate { ..v2, serial: 3 } }
+  expect parse(text, 3, 5).actions
+    == [:stage(first, 1), :withdraw(first, none), :stage(second, none)]
+}
+
 test "a script begins with its baseline" {
   expect parse(each("", "# Nothing.", "show", "baseline v1"), 3, 5) fails InvalidLine {
     number: 1,
@@ -91,4 +99,25 @@ test problem_with {
   "report c1 b2 epoch 72057594037927937"    => :bad_number
   "crash 1"                                 => :no_such_node
   "wait"                                    => :bad_operands
+}
+
+fn problem_with_staging(ending: Str) -> Problem? { problem_with("stage v2 b2 epoch 1 {ending}") }
+
+test problem_with_staging {
+  "quorum 3"                    => none
+  "quorum 5 at n3"              => none
+  "quorum"                      => :bad_stage
+  "quorum at n1"                => :bad_quorum
+  "quorum four"                 => :bad_quorum
+  "quorum 3.5"                  => :bad_quorum
+  "quorum -3"                   => :bad_quorum
+  "quorum 0"                    => :bad_quorum
+  "quorum 2"                    => :bad_quorum
+  "quorum 6"                    => :bad_quorum
+  "quorum 65539"                => :bad_quorum
+  "quorum 99999999999999999999" => :bad_quorum
+  "quorum 4 quorum 4"           => :bad_stage
+  "quorum 4 n1"                 => :bad_stage
+  "quorum 4 at n4"              => :no_such_node
+  "at n1 quorum 4"              => :bad_stage
 }

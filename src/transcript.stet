@@ -10,9 +10,13 @@ import ./script { Staging }
 // behind.
 pub fn event(tick: Int, text: Str) { io.write_stdout("{"{tick}".pad_start(5)}  {text}\n") }
 
-pub fn instruction(tick: Int, verb: Str, staging: Staging, at: NodeId?) {
-  candidate = describe(staging.candidate.baseline)
-  event(tick, "the operator {verb} {candidate} for epoch {staging.epoch}{place(at)}")
+pub fn staging(tick: Int, staging: Staging, at: NodeId?) {
+  quorum = if staging.candidate.quorum is some(count) { " with quorum {count}" } else { "" }
+  event(tick, "the operator stages {describe_staging(staging)}{quorum}{place(at)}")
+}
+
+pub fn withdrawal(tick: Int, staging: Staging, at: NodeId?) {
+  event(tick, "the operator withdraws {describe_staging(staging)}{place(at)}")
 }
 
 pub fn ban(tick: Int, ban: Ban, at: NodeId?) {
@@ -69,10 +73,15 @@ pub fn fate(tick: Int, node: Node, staging: Staging, was_withdrawn: Bool) {
   } else if epoch > node.epoch() + 1 {
     "waiting for epoch {epoch - 1}"
   } else {
-    "waiting, with {node.votes(epoch, candidate)} of the {node.fleet.quorum} votes that it needs"
+    needed = candidate.votes_needed(node.fleet)
+    "waiting, with {node.votes(epoch, candidate)} of the {needed} votes that it needs"
   }
 
-  event(tick, "candidate {describe(candidate.baseline)} for epoch {epoch}: {outcome}")
+  event(tick, "candidate {describe_staging(staging)}: {outcome}")
 }
 
 fn describe(baseline: Baseline) -> Text { "{baseline.name} ({baseline.digest})" }
+
+fn describe_staging(staging: Staging) -> Text {
+  "{describe(staging.candidate.baseline)} for epoch {staging.epoch}"
+}
