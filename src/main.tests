@@ -900,3 +900,76 @@ test "a staging shows its quorum even if it's the same as --quorum" with scenari
       == "the operator stages v2 (b2) for epoch 1 with quorum 3"
   })
 }
+
+// An operator stages two builds again and again for seven canaries, mostly with a quorum of their
+// own. Each staging has its own name, so that a transcript tells them apart.
+fn mixed_quorum_actions(take rng: random.Rng) -> List<Text> {
+  var actions = List<Text>(), names = List<Text>()
+  for step in 0..rng.below(40) {
+    build = "a{rng.between(2, 3)} epoch {rng.between(1, 2)}"
+    at = if rng.chance(0.7) { "at n{rng.between(1, 3)}" } else { "" }
+    match rng.below(30) {
+      0..=7 => {
+        quorum = if rng.chance(0.7) { "quorum {rng.between(4, 7)}" } else { "" }
+        names.push("s{step}")
+        actions.push("stage s{step} {build} {quorum} {at}")
+      }
+      8..=9 => if rng.choice(names) is some(name) { actions.push("withdraw {name} {at}") }
+      10 => actions.push("revoke a3 {at}")
+      11..=22 => for canary in 1..=7 {
+        if rng.chance(0.4) { actions.push("report c{canary} {build}") }
+      }
+      else => actions.push("wait {rng.below(30)}")
+    }
+  }
+
+  actions
+}
+
+type QuorumOfSeven = Int where 4 <= it <= 7
+
+// Reads the transcript as a user would, without trusting the program's own audit.
+test "each candidate is promoted by its own quorum, or says how far short of it it is" (
+  seed: u64,
+  usual_quorum: QuorumOfSeven,
+) with scenarios {
+  set_time_limit(120s)
+  options = "--seed {seed} --canaries 7 --quorum {usual_quorum} --loss 40 --crash 2"
+  with_tool(() => {
+    var quorums = Map<Text, Int>(), matches = Map<(Text, Int), Set<Text>>()
+    for event in events_of(options, mixed_quorum_actions(random.new(seed))) {
+      match event.words().list() {
+        [_, _, "stages", name, _, _, _, _, "with", "quorum", quorum, ..] =>
+          quorums[name] = number_in(quorum)
+        [_, _, "stages", name, ..] => quorums[name] = usual_quorum
+        [_, "judged", canary, digest, "in", "epoch", epoch, _] =>
+          matches.get_or_insert((digest, number_in(epoch)), Set()).add(canary)
+        [_, "promoted", name, digest, "for", "epoch", epoch] =>
+          expect matches[(digest, number_in(epoch))].size >= quorums[name]
+        ["candidate", name, digest, _, _, epoch, "waiting,", ..] => {
+          votes = matches.get_or_insert((digest, number_in(epoch)), Set()).size
+          expect votes < quorums[name]
+          expect event.ends_with("with {votes} of the {quorums[name]} votes that it needs")
+        }
+        else => {}
+      }
+    }
+  })
+}
+
+test "a candidate that's called off is dropped just when its own quorum is out of reach"
+    with scenarios {
+  quorum = each(3, 4, 5)
+  order = each("withdraw v2", "revoke b2", "stage v3 c3 epoch 1")
+
+  // Each node is home to one canary, so each node that's running casts one refusal.
+  var actions = List.filled_by(5, id => "crash n{id + 1}")
+  actions.extend(["stage v2 b2 epoch 1 quorum {quorum}", order])
+  for id in 0..5 { actions.extend(["restart n{id + 1}", "wait 20"]) }
+  with_tool(() => {
+    events = events_of("--nodes 5 --quorum 4 {no_faults}", actions)
+    drop = events.find_where(event => event.contains("dropped v2")) else panic("it's dropped")
+    refusals = events[..drop].count(event => event.contains("restarted"))
+    expect 5 - refusals == quorum - 1
+  })
+}
