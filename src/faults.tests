@@ -79,7 +79,7 @@ fn keep_running(id: NodeId, story: Story) {
   }
 }
 
-type Story = rivals | withdrawals | bans
+type Story = rivals | withdrawals | bans | quorums
 
 fn run_node(id: NodeId, story: Story) {
   var collector = Collector.open("data", three_canaries, id)
@@ -88,6 +88,7 @@ fn run_node(id: NodeId, story: Story) {
     :rivals => play_rivals(edit collector)
     :withdrawals => play_withdrawals(edit collector)
     :bans => play_bans(edit collector)
+    :quorums => play_quorums(edit collector)
   }
 }
 
@@ -214,4 +215,49 @@ test "if nothing fails, the revocation is too late for epoch 1, and in time for 
   expect Outside.has_judged(0, :pass)
     and Outside.has_judged(0, :retired)
     and Outside.has_judged(1, :revoked)
+}
+
+const unanimous_v2 = Candidate { ..v2, quorum: 3 }
+const restaged_v2 = Candidate { ..v2, serial: 2, quorum: 2 }
+
+// Only n1 is told that v2 needs every canary, and only before it first restarts. But c3 is broken,
+// so v2 waits until it's staged again at n3 with a lower quorum.
+fn play_quorums(edit collector: Collector) {
+  id = collector.node.id
+  if id == 0 and collector.node.journal.is_empty() {
+    instruct(edit collector, Entry { epoch: 1, fact: :staged(unanimous_v2) })
+  }
+
+  if id < 2 { report_match(edit collector, 1, v2) }
+  for _ in 0..2 { talk(edit collector) }
+
+  if id == 2 {
+    instruct(edit collector, Entry { epoch: 1, fact: :staged(restaged_v2) })
+  }
+
+  for _ in 0..4 { talk(edit collector) }
+}
+
+test "whatever fails, a candidate that needs every canary isn't promoted without one" {
+  set_time_limit(120s)
+  early_promotion = Entry { epoch: 1, fact: :promoted(unanimous_v2) }
+  sim.always(
+    () => Outside.keeps_rules() and not Outside.has_said(early_promotion),
+    () => {
+      simulate(() => sim.each_index(3, id => keep_running(id, :quorums)))
+    },
+  )
+}
+
+test "if nothing fails, the staging with the lower quorum wins on the first one's matches" {
+  sim.each_index(3, id => keep_running(id, :quorums))
+  expect Outside.keeps_rules()
+  expect [0, 1, 2].all(id => Outside.has_reached(id, 1))
+  expect [0, 1].all(canary => Outside.has_said(Entry {
+    epoch: 1,
+    fact: :vote(canary, unanimous_v2),
+  }))
+
+  expect Outside.has_said(Entry { epoch: 1, fact: :dropped(unanimous_v2) })
+  expect Outside.has_said(Entry { epoch: 1, fact: :promoted(restaged_v2) })
 }

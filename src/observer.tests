@@ -114,7 +114,7 @@ fn Observer.is_fair_promotion(self, entry: Entry) -> Bool {
       and report.measurement == winner.baseline.digest
   })
 
-  match_count >= three_canaries.quorum
+  match_count >= (winner.quorum else three_canaries.quorum)
     and @instructions.has(Entry { epoch, fact: :staged(winner) })
     and not @has_said(Entry { epoch, fact: :dropped(winner) })
 }
