@@ -106,6 +106,10 @@ fn Parser.action(edit self, words: [Str], line_index: Size) -> Action {
 }
 
 fn Parser.quorum(self, word: Str) -> Count {
+  claim succeeds
+    == (word.parse_digits(10) is some(given) and 2 * given > @canaries and given <= @canaries)
+  claim if succeeds { word.parse_digits(10) is some(given) and result == given }
+
   number = word.parse_digits(10) else fail Problem.bad_quorum
   count = Count.of(number) else fail Problem.bad_quorum
   if not is_quorum(count, @canaries) { fail Problem.bad_quorum }
