@@ -53,3 +53,51 @@ stands for a new line.
    build that waits with 999 of 1,000 matches takes 105 MB with `--canaries 1000 --max-delay 1000`,
    and 6.2 GB and 30 s with `--max-delay 65535`. Both options at their limits weren't tried, and at
    that rate would need about 400 GB.
+
+## 2027-01-07, at a977aa1: no bug found
+
+This review looked where the one above didn't, and left out the check of what README.md calls proved.
+
+### What was tried
+- 6,000 drawn scripts on 1 to 11 nodes, with `--max-delay` from 1 to 200. Each one's `--log` agreed
+  with its transcript, had each report once and each ban once per node, and showed no node acting
+  while it was down. The output didn't change without `--log`, with the first line's options, or with
+  tabs, comments and upper-case digests. Giving `--quorum` as each Q changed only the stagings' lines.
+  In runs with no loss or chance crashes, 1,500 more ticks changed no closing line.
+- The last two tickets' promise that older scripts print what they did. Each drawn script that the
+  program could read at bbb6026 or 041d3ba gave the same output there.
+- A script from a named pipe, `/dev/stdin` and a folder. `TMPDIR` empty, relative, missing and behind
+  a link. Each standard stream closed, a log reader that stalls for 40 s, and the largest seed.
+- A wait of a million ticks (9 s, 3 MB), 10,000 revocations (4 s), and a node that catches up on six
+  epochs of 65,535 canaries and then restarts (44 s). The README's sizes held for four seeds at
+  65,535 canaries (up to 60 s and 980 MB), and for 200 nodes.
+
+### For the owner to decide
+As above, none is counted as a bug, each was seen, and the scripts begin and run in the same way.
+
+1. **A node that restarts acts on all that waited for it in order, even if a withdrawal or a
+   revocation is waiting too.** `crash n1; stage v2 b2 epoch 1; report c1 b2 epoch 1 at n1;
+   report c2 b2 epoch 1 at n2; report c4 b2 epoch 1 at n1; withdraw v2; wait 500; restart n1`. Every
+   node is sent the withdrawal at tick 0, when v2 has one vote. n1 casts two more at tick 500, and v2
+   is `promoted, as the withdrawal came too late`. In the same way, `crash n1;
+   report k a1 epoch 0 at n1; revoke a1; wait 100; restart n1` passes k, 100 ticks after the
+   revocation.
+2. **A revocation that's given at one node goes down with it.** `revoke a1 at n1; crash n1; wait 500;
+   report k a1 epoch 0` passes k at n2. The others only hear of it once n1 is back.
+3. **A log that can't be written is lost without a word.** `tmp/main --seed 1 --log 2>/dev/full` exits
+   with 0. The README promises 3 "if the real disk or the output failed", but that holds only for
+   standard output and the nodes' write-ahead logs.
+4. **A slip in a canary's name can make it an ordinary device.** `stage v2 b2 epoch 1`, and reports
+   of `b2` for epoch 1 from `C1`, `C2` and `C3`, end in `waiting, with 0 of the 3 votes that it
+   needs`, with no warning. A pasted no-break or zero-width space after `c2` has the same effect, and
+   can't be seen in the output.
+5. **A report that names no node can wait while others are running,** if all were down when it came.
+   `crash n1; crash n2; crash n3; report k a1 epoch 0; restart n2; restart n3; wait 500` only judges
+   k at tick 500, when the script ends and n1 restarts.
+6. **A withdrawal that comes after the promotion isn't in any node's log.** Stage v2, have c1 to c3
+   match it, then `wait 50; withdraw v2`. The transcript shows it, but `--log` has no `withdrawal`.
+7. **Two more costs that the README's sizes leave out.** Time grows with the square of the builds
+   that are withdrawn in one epoch. With `--canaries 1000` and the default faults, repeating
+   `stage bN N epoch 1; wait 100; withdraw bN` takes 3 s for 25 builds, 13 s for 50 and 54 s for 100.
+   Memory grows with the nodes times the canaries: the made-up rollout of
+   `--seed 1 --nodes 50 --canaries 10000` takes 1.9 GB and 41 s.
