@@ -14,6 +14,7 @@ pub table Violation | message: Str {
   needless_drop     | "a candidate was dropped that the operator hadn't withdrawn, replaced or revoked"
   unordered_ban     | "a node holds a retirement or a revocation that the operator never gave"
   revoked_vote      | "a node voted for a digest that it knew to be revoked"
+  hasty_node        | "a node voted or gave a verdict before it knew an instruction that it was given"
   wrong_verdict     | "a report got the wrong verdict"
   dropped_winner    | "a candidate was both dropped and promoted"
   forgetful_restart | "a node forgot something when it restarted"
@@ -29,6 +30,7 @@ pub type Audit {
   was_promoted: Map<(Epoch, Candidate), Bool> = Map(),  // False for one that was dropped.
   bans: Set<Ban> = Set(),
   heard: Set<(NodeId, Ban)> = Set(),
+  unread: Map<NodeId, Set<Entry>> = Map(),  // Instructions that aren't yet in their node's journal.
   highest_retirements: Map<NodeId, Epoch> = Map(),  // Of those that each node has heard.
 }
 
@@ -51,6 +53,17 @@ pub fn Audit.see_instruction(edit self, entry: Entry) {
   if entry.fact is :ban(ban) { @bans.add(ban) }
 }
 
+// Notes that an instruction is for this node, which may be down. It has no use for one that it
+// knows already, or one about an epoch that it has reached.
+pub fn Audit.see_recipient(edit self, node: Node, entry: Entry) {
+  is_of_use = not node.knows(entry) and (entry.fact is :ban(_) or entry.epoch > node.epoch())
+  if is_of_use { @unread.get_or_insert(node.id, Set()).add(entry) }
+}
+
+fn Audit.check_up_to_date(self, id: NodeId) {
+  if @unread.get(id) is some(entries) and not entries.is_empty() { fail Violation.hasty_node }
+}
+
 // Returns the last candidate that was staged for the epoch, even if it has been withdrawn.
 fn Audit.newest(self, epoch: Epoch) -> Candidate? {
   candidates = try @staged.get(epoch)
@@ -69,6 +82,7 @@ pub fn Audit.check_verdict(
     @matches.get_or_insert((report.epoch, report.measurement), Set()).add(canary)
   }
 
+  @check_up_to_date(id)
   if @right_verdict(id, report, reached) != verdict { fail Violation.wrong_verdict }
 }
 
@@ -84,12 +98,12 @@ fn Audit.right_verdict(self, id: NodeId, report: Report, reached: Epoch) -> Verd
 
 // Checks an entry that the node has just added to its journal.
 pub fn Audit.check_entry(edit self, node: Node, entry: Entry) {
+  if edit @unread.get(node.id) is some(entries) { _ = entries.swap_remove(entry) }
   if entry.fact is :ban(ban) { @check_ban(node.id, ban) }
 
-  if entry.fact is :vote(canary, candidate)
-      and node.fleet.home(canary) == node.id
-      and @heard.has((node.id, :revocation(candidate.baseline.digest))) {
-    fail Violation.revoked_vote
+  if entry.fact is :vote(canary, candidate) and node.fleet.home(canary) == node.id {
+    @check_up_to_date(node.id)
+    if @heard.has((node.id, :revocation(candidate.baseline.digest))) { fail Violation.revoked_vote }
   }
 
   if entry.fact is :dropped(candidate) {

@@ -190,3 +190,24 @@ test "a ban that a node forgets, or never hears, is caught" {
   expect audit.check_settled(Node.new(pair, 0)) fails :stalled
   expect check_restart(informed, Node.new(pair, 0)) fails :forgetful_restart
 }
+
+test "a vote or a verdict is caught until the node knows each instruction that it was given" {
+  entry = each(
+    Entry { epoch: 1, fact: :withdrawal(v2) },
+    Entry { epoch: 2, fact: :staged(v3) },
+    ban_entry(:retirement(0)),
+    ban_entry(:revocation("ff")),
+  )
+  vote = Entry { epoch: 1, fact: :vote(0, v2) }
+  node = node_with(v2, [])
+  var audit = audit_with([v2])
+  audit.see_instruction(entry)
+  audit.see_recipient(node, entry)
+  expect audit.check_entry(node, vote) fails :hasty_node
+  expect audit.allowed_verdicts(0, reached: 0).is_empty()
+  expect audit.allowed_verdicts(1, reached: 0) == [:pass]
+
+  audit.check_entry(node, entry)
+  expect audit.check_entry(node, vote) succeeds
+  expect audit.allowed_verdicts(0, reached: 0) == [:pass]
+}

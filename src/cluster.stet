@@ -115,7 +115,10 @@ fn Cluster.instruct(edit self, entry: Entry, at: NodeId?) {
 
   @audit.see_instruction(entry)
   for id in 0..@machines.size {
-    if at is none or at == id { @ask(id, :instruction(entry)) }
+    if at is none or at == id {
+      @audit.see_recipient(@machines[id].node(), entry)
+      @ask(id, :instruction(entry))
+    }
   }
 }
 

@@ -1117,3 +1117,50 @@ test "a staging that waited gets its votes, whatever waited behind it" with scen
       .has("n1 judged k (b2) in epoch 1: pass")
   })
 }
+
+// Three nodes are down much of the time, while instructions and reports of every kind come in. Each
+// ordinary device reports only once.
+fn outage_actions(take rng: random.Rng) -> List<Text> {
+  var actions = List<Text>(), names = List<Text>()
+  for step in 0..rng.below(60) {
+    digest = "a{rng.between(1, 3)}"
+    node = "n{rng.between(1, 3)}"
+    at = if rng.chance(0.5) { "at {node}" } else { "" }
+    epoch = rng.between(1, 2)
+    match rng.below(24) {
+      0..=5 => actions.push("crash {node}")
+      6..=7 => actions.push("restart {node}")
+      8..=10 => {
+        names.push("s{step}")
+        actions.push("stage s{step} {digest} epoch {epoch} {at}")
+      }
+      11 => if rng.choice(names) is some(name) { actions.push("withdraw {name} {at}") }
+      12 => actions.push("revoke {digest} {at}")
+      13 => actions.push("retire epoch {epoch - 1} {at}")
+      14..=16 => for canary in 1..=5 {
+        if rng.chance(0.8) { actions.push("report c{canary} {digest} epoch {epoch} {at}") }
+      }
+      17..=21 => actions.push("report d{step} {digest} epoch {epoch - 1} {at}")
+      else => actions.push("wait {rng.below(30)}")
+    }
+  }
+
+  actions
+}
+
+// The audit checks each vote and verdict. This also reads the transcript as a user would.
+test "no node passes or votes for anything against an instruction that waited for it" (seed: u64)
+    with scenarios {
+  set_time_limit(120s)
+  with_tool(() => {
+    var revoked = Set<(Text, Text)>()
+    for event in events_of("--seed {seed} --crash 3", outage_actions(random.new(seed))) {
+      match event.words().list() {
+        [_, _, "revokes", digest, "at", node] => revoked.add((node, "({digest})"))
+        [_, _, "revokes", digest] => for id in 1..=3 { revoked.add(("n{id}", "({digest})")) }
+        [node, "judged", _, digest, _, _, _, "pass"] => expect not revoked.has((node, digest))
+        else => {}
+      }
+    }
+  })
+}
