@@ -1,11 +1,7 @@
 # Notes
 
 ## Open questions
-- **May a staging's quorum be half of the canaries or fewer?** The ticket lets Q be lower than
-  `--quorum`, and gives no floor. But SPEC.md says that a quorum is always more than half (rule 2).
-  With less, two builds could each win one epoch on different canaries, which breaks rule 1. So such
-  a Q is refused as a script mistake. With the default `--quorum`, which is the smallest majority, Q
-  can't go any lower: to leave room for urgent fixes, run with a higher `--quorum`.
+None.
 
 ## Rules that must always hold
 1. No two nodes ever judge reports of the same epoch against different baselines, whatever crashes
@@ -28,6 +24,8 @@
    an epoch that's retired there, whatever crashes.
 9. Nothing is judged retired or revoked unless the operator said so, and a node's current epoch is
    never retired.
+10. A restarted node casts no vote and gives no verdict until it knows every instruction that waited
+    for it.
 
 ## Other rules
 - A report is judged against the baseline of the epoch that it's tagged with. So a device that never
@@ -64,6 +62,9 @@
   catching up may pass a revoked baseline until the next gossip reaches it.
 - A node logs each different retirement once, even one that a higher one already covers.
 - Only messages between nodes are lost. An instruction or a report waits for a node that's down.
+- A node that restarts takes its instructions first, and then judges its reports in the order they
+  came. Votes that it cast before the crash still count. But a build that was staged and then
+  replaced while it was down gets none from it, whenever its canaries matched.
 - A node that crashes by chance restarts within 30 ticks.
 - Each run starts a new fleet. The nodes' logs are in a temporary folder, which is removed when the
   run ends, unless a signal kills it. Each node keeps files open, so the system's limit on those also

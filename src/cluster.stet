@@ -16,11 +16,13 @@ const max_downtime = 30  // In ticks, after a crash that the script didn't ask f
 // `crash` is each running node's chance of crashing at each tick.
 pub data Faults { loss: Percent, max_delay: Delay, crash: Percent }
 
-// What the operator or a device asks of a node. These wait for a node that's down, and aren't lost.
-type Request = instruction(Entry) | report(Report)
-
-// `last_seen` is only for the audit and the transcript. The restart reads the disk.
-type Outage { last_seen: Node, ends_at: Int?, waiting: List<Request> = [] }
+// Instructions and reports wait for a node that's down, and aren't lost.
+type Outage {
+  last_seen: Node,  // This is only for the audit and the transcript. The restart reads the disk.
+  ends_at: Int?,
+  instructions: List<Entry> = [],
+  reports: List<Report> = [],
+}
 
 type Machine = up(Collector) | down(Outage)
 
@@ -66,7 +68,7 @@ pub fn Cluster.perform(edit self, action: Action) {
         transcript.ban(@now, ban, at)
         @instruct(ban_entry(ban), at)
       }
-      :report(report, at) => @ask(at else @pick_node(), :report(report))
+      :report(report, at) => @ask(at else @pick_node(), report)
       :crash(id) => @crash(id, ends_at: none)
       :restart(id) => @restart(id)
       :wait(ticks) => for _ in 0..ticks { @tick() }
@@ -117,9 +119,21 @@ fn Cluster.instruct(edit self, entry: Entry, at: NodeId?) {
   for id in 0..@machines.size {
     if at is none or at == id {
       @audit.see_recipient(@machines[id].node(), entry)
-      @ask(id, :instruction(entry))
+      @tell(id, [entry])
     }
   }
+}
+
+fn Cluster.tell(edit self, id: NodeId, instructions: [Entry]) {
+  claim if audit.has_objected() { fails Violation(_) }
+
+  known_count = @machines[id].node().journal.size
+  match edit @machines[id] {
+    :down(outage) => outage.instructions.extend(instructions)
+    :up(collector) => collector.learn(instructions)
+  }
+
+  @review(id, known_count)
 }
 
 // A device that names no node finds one that's running, if there is one.
@@ -132,7 +146,7 @@ fn Cluster.pick_node(edit self) -> NodeId {
   @rng.choice(running) else @rng.below(@machines.size)
 }
 
-fn Cluster.ask(edit self, id: NodeId, take request: Request) {
+fn Cluster.ask(edit self, id: NodeId, take report: Report) {
   claim if audit.has_objected() { fails Violation(_) }
   claim if succeeds {
     Audit.check_verdict.calls.size == Collector.take_report.calls.size
@@ -140,15 +154,12 @@ fn Cluster.ask(edit self, id: NodeId, take request: Request) {
 
   known_count = @machines[id].node().journal.size
   match edit @machines[id] {
-    :down(outage) => outage.waiting.push(request)
-    :up(collector) => match request {
-      :instruction(entry) => collector.learn(entry)
-      :report(report) => {
-        reached = collector.node.epoch()
-        verdict = collector.take_report(report)
-        transcript.verdict(@now, id, report, verdict)
-        @audit.check_verdict(id, report, reached, verdict)
-      }
+    :down(outage) => outage.reports.push(report)
+    :up(collector) => {
+      reached = collector.node.epoch()
+      verdict = collector.take_report(report)
+      transcript.verdict(@now, id, report, verdict)
+      @audit.check_verdict(id, report, reached, verdict)
     }
   }
 
@@ -232,14 +243,16 @@ fn Cluster.restart(edit self, id: NodeId) {
   claim if succeeds { audit.check_restart.calls.size == Collector.open.calls.size }
 
   :down(outage) = @machines[id] else return
-  waiting = outage.waiting
+  instructions = outage.instructions
+  reports = outage.reports
   collector = Collector.open(@folder, @fleet, id)
   transcript.event(@now, "{node_name(id)} restarted in epoch {collector.node.epoch()}")
   logging.info("restarted", [("node", "{node_name(id)}")])
   audit.check_restart(outage.last_seen, collector.node)
 
   @machines[id] = :up(collector)
-  for request in waiting { @ask(id, request) }
+  @tell(id, instructions)
+  for report in reports { @ask(id, report) }
 }
 
 fn Cluster.show(self) {

@@ -84,11 +84,11 @@ pub fn Collector.take_report(edit self, report: Report) -> Verdict {
   verdict
 }
 
-// Takes an instruction from the operator.
-pub fn Collector.learn(edit self, entry: Entry) {
+// Takes an instruction from the operator, or all those that waited for a restart.
+pub fn Collector.learn(edit self, instructions: [Entry]) {
   claim if succeeds { @is_saved() }
 
-  @node.learn([entry])
+  @node.take_instructions(instructions)
   @save()
 }
 

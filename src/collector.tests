@@ -11,7 +11,7 @@ with Fs, Disk, FileInfo, FileControl = FakeDisk.new(), Log = FakeLog.new()
 // Has canary 0 vote for v2, and then crashes.
 fn vote_for_v2(fleet: Fleet) -> Node {
   var collector = Collector.open("data", fleet, 0)
-  collector.learn(Entry { epoch: 1, fact: :staged(v2) })
+  collector.learn([Entry { epoch: 1, fact: :staged(v2) }])
   _ = collector.take_report(match_of(0, v2))
   collector.node
 }
@@ -29,7 +29,7 @@ test "a candidate's own quorum survives a power failure" {
   boot = Candidate { ..v2, quorum: 5 }
   for canary in 0..5 {
     var collector = Collector.open("data", fleet, 0)
-    if canary == 0 { collector.learn(Entry { epoch: 1, fact: :staged(boot) }) }
+    if canary == 0 { collector.learn([Entry { epoch: 1, fact: :staged(boot) }]) }
     expect collector.take_report(match_of(canary, boot)) == :unknown_epoch
     Disk.restart(0)
   }
@@ -46,7 +46,7 @@ test "a staging that was saved before they had quorums needs the fleet's" {
 test "a restarted node doesn't vote against itself" {
   _ = vote_for_v2(five_canaries)
   var collector = Collector.open("data", five_canaries, 0)
-  collector.learn(Entry { epoch: 1, fact: :staged(v3) })
+  collector.learn([Entry { epoch: 1, fact: :staged(v3) }])
   _ = collector.take_report(match_of(0, v3))
   expect not collector.node.knows(Entry { epoch: 1, fact: :vote(0, v3) })
   expect not collector.node.knows(Entry { epoch: 1, fact: :refusal(0, v2) })
@@ -54,7 +54,7 @@ test "a restarted node doesn't vote against itself" {
 
 test "nothing is said until it's saved" {
   var collector = Collector.open("data", lone_node, 0)
-  collector.learn(Entry { epoch: 1, fact: :staged(v2) })
+  collector.learn([Entry { epoch: 1, fact: :staged(v2) }])
   Disk.failing_syncs = 1000
   expect collector.take_report(match_of(0, v2)) fails _
   expect collector.take_report(match_of(0, v2)) fails _
@@ -67,7 +67,7 @@ test "a node that carries on after its disk has failed still remembers all that 
   var collector = Collector.open("data", five_canaries, 0)
   var said = List<Entry>()
   simulate(() => {
-    collector.learn(Entry { epoch: 1, fact: :staged(v2) }) catch _ {}
+    collector.learn([Entry { epoch: 1, fact: :staged(v2) }]) catch _ {}
     for canary in [0, 3] {
       _ = collector.take_report(match_of(canary, v2)) catch _ {}
       said.extend(collector.gossip().entries) catch _ {}
@@ -86,9 +86,9 @@ test "a log from a fleet with a smaller quorum is refused" {
 
 test "each event is logged once, with its node" {
   var collector = Collector.open("data", lone_node, 0)
-  collector.learn(Entry { epoch: 1, fact: :staged(v2) })
-  collector.learn(Entry { epoch: 1, fact: :withdrawal(v2) })
-  collector.learn(Entry { epoch: 1, fact: :staged(v3) })
+  collector.learn([Entry { epoch: 1, fact: :staged(v2) }])
+  collector.learn([Entry { epoch: 1, fact: :withdrawal(v2) }])
+  collector.learn([Entry { epoch: 1, fact: :staged(v3) }])
   for _ in 0..2 { _ = collector.take_report(match_of(0, v3)) }
 
   expect Log.lines == [
@@ -110,7 +110,7 @@ test "bans survive a power failure, and are logged just when they're first heard
   _ = vote_for_v2(lone_node)
   for _ in 0..2 {
     var collector = Collector.open("data", lone_node, 0)
-    collector.learn(entries[0])
+    collector.learn([entries[0]])
     _ = collector.receive(Message { from: 1, reached: 1, entries })
   }
 

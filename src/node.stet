@@ -188,8 +188,22 @@ pub fn Node.take_report(edit self, report: Report) -> Verdict {
   verdict
 }
 
+// Follows the operator's instructions in turn, but holds back its votes until it has the last,
+// which may call off a candidate that an earlier one staged.
+pub fn Node.take_instructions(edit self, instructions: [Entry]) {
+  claim @grew_from(old self, instructions)
+  claim @has_heard(instructions)
+
+  last = instructions.last() else return
+  earlier = instructions[..instructions.size - 1]
+  for entry in earlier { @learn([entry], may_elect: false) }
+  @learn([last])
+  if not earlier.is_empty() { @decide_next_epochs() }
+}
+
 // Records what's new, and then casts the ballots and makes the promotions that follow from it.
-pub fn Node.learn(edit self, entries: [Entry]) {
+// Without `may_elect`, it only refuses and drops.
+pub fn Node.learn(edit self, entries: [Entry], may_elect: Bool = true) {
   claim @grew_from(old self, entries)
   claim @has_heard(entries)
 
@@ -207,10 +221,10 @@ pub fn Node.learn(edit self, entries: [Entry]) {
   }
 
   for epoch in changed {
-    while @decide(epoch) {}
+    while @decide(epoch, may_elect) {}
   }
 
-  if not changed.is_empty() { @decide_next_epochs() }
+  if may_elect and not changed.is_empty() { @decide_next_epochs() }
 }
 
 fn Node.open_elections_with(self, digest: Digest) -> List<Epoch> {
@@ -226,12 +240,12 @@ fn Node.decide_next_epochs(edit self) {
 }
 
 // Returns whether it recorded anything, which may allow more.
-fn Node.decide(edit self, epoch: Epoch, only: Canary? = none) -> Bool {
+fn Node.decide(edit self, epoch: Epoch, may_elect: Bool = true, only: Canary? = none) -> Bool {
   claim @grew_from(old self, [])
   claim @winners.size >= old @winners.size
 
   round = @rounds.get(epoch) else return false
-  proposals = round.proposals(@bans, is_next_epoch: epoch == @epoch() + 1, only: only)
+  proposals = round.proposals(@bans, may_elect: may_elect and epoch == @epoch() + 1, only: only)
   var has_changed = false
   for fact in proposals {
     if @record(Entry { epoch, fact }) { has_changed = true }

@@ -300,3 +300,30 @@ test "a quorum that voted first outlasts a revocation, and a good build can foll
   talk(edit nodes)
   expect nodes.all(node => node.judge(report_of(2, "c3")) == :pass)
 }
+
+// Holding the votes back mustn't lose any, and nor may it let one through for the wrong candidate.
+test "several instructions at once end as if the node had heard them all before deciding" (
+  seed: u64,
+) {
+  var rng = random.new(seed)
+  var node = Node.new(Fleet { ..five_canaries, nodes: rng.between(1, 2) }, 0)
+  candidates = [v2, v3, Candidate { ..v2, serial: 3, quorum: 4 }]
+  for _ in 0..8 {
+    node.hear_matches(rng.sample([0, 1, 2, 3, 4], 3), rng.between(1, 2), candidates[rng.below(3)])
+    instructions = List.filled_by(rng.below(5), _ => {
+      epoch = rng.between(1, 2)
+      candidate = candidates[rng.below(3)]
+      match rng.below(12) {
+        0..=7 => Entry { epoch, fact: :staged(candidate) }
+        8..=9 => Entry { epoch, fact: :withdrawal(candidate) }
+        10 => ban_entry(:retirement(epoch))
+        else => ban_entry(:revocation(candidate.baseline.digest))
+      }
+    })
+
+    var expected = copy node
+    expected.learn(instructions)
+    node.take_instructions(instructions)
+    expect Set.of(node.journal) == Set.of(expected.journal)
+  }
+}

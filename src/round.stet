@@ -218,9 +218,9 @@ fn Round.refusals(self, candidate: Candidate) -> Int {
 }
 
 // What the node would like to record next. `record` turns down whatever isn't allowed yet, so a
-// mistake here could stall an election, but couldn't give it two winners or a wrong one. With
-// `only`, it leaves out the ballots of every other canary.
-pub fn Round.proposals(self, bans: Bans, is_next_epoch: Bool, only: Canary? = none) -> List<Fact> {
+// mistake here could stall an election, but couldn't give it two winners or a wrong one. Without
+// `may_elect`, it leaves out votes and promotions, and with `only`, every other canary's ballots.
+pub fn Round.proposals(self, bans: Bans, may_elect: Bool, only: Canary? = none) -> List<Fact> {
   claim every fact in result { is_decided_by(@fleet, @node, fact) }
 
   (first, end) = if only is some(canary) { (canary, canary + 1) } else { (0, @fleet.canaries) }
@@ -232,13 +232,13 @@ pub fn Round.proposals(self, bans: Bans, is_next_epoch: Bool, only: Canary? = no
       if not @is_home_of(canary) { continue }
       if not is_wanted {
         proposals.push(:refusal(canary, candidate))
-      } else if is_next_epoch {
+      } else if may_elect {
         proposals.push(:vote(canary, candidate))
       }
     }
 
     proposals.push(:dropped(candidate))
-    if is_next_epoch { proposals.push(:promoted(candidate)) }
+    if may_elect { proposals.push(:promoted(candidate)) }
   }
 
   proposals

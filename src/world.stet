@@ -4,7 +4,7 @@
 import ./bans { Ban }
 import ./firmware { Baseline }
 import ./fleet { Canary, Epoch, Fleet, NodeId }
-import ./node { Entry, Message, Node, Report, ban_entry, holds }
+import ./node { Entry, Message, Node, Report, holds }
 import ./round { Candidate }
 import ./rules { is_called_off, is_covered, knows, knows_ban, own_quorum }
 
@@ -64,24 +64,12 @@ pub fn World.new(fleet: Fleet) -> World {
   World { fleet, past: nodes, nodes }
 }
 
-pub fn World.stage(edit self, id: NodeId, epoch: Epoch, candidate: Candidate) {
-  entry = Entry { epoch, fact: :staged(candidate) }
-  @instructions.push(entry)
-  @nodes[id].learn([entry])
-  @past.push(@nodes[id])
-}
+// A node that restarts may be given several at once.
+pub fn World.instruct(edit self, id: NodeId, instructions: [Entry]) {
+  require every entry in instructions { entry.fact is :staged(_) | :withdrawal(_) | :ban(_) }
 
-pub fn World.withdraw(edit self, id: NodeId, epoch: Epoch, candidate: Candidate) {
-  entry = Entry { epoch, fact: :withdrawal(candidate) }
-  @instructions.push(entry)
-  @nodes[id].learn([entry])
-  @past.push(@nodes[id])
-}
-
-pub fn World.ban(edit self, id: NodeId, ban: Ban) {
-  entry = ban_entry(ban)
-  @instructions.push(entry)
-  @nodes[id].learn([entry])
+  @instructions.extend(instructions)
+  @nodes[id].take_instructions(instructions)
   @past.push(@nodes[id])
 }
 

@@ -3,6 +3,7 @@
 import random
 import ./firmware { Verdict }
 import ./fleet { Count }
+import ./node { ban_entry }
 import ./samples { v1 }
 
 type FewNodes = Int where 1 <= it <= 4
@@ -18,6 +19,16 @@ fn World.draw_candidate(self, edit rng: random.Rng, serial: Size) -> Candidate {
   quorum = Count(rng.between(@fleet.canaries / 2 + 1, @fleet.canaries))
   Candidate { ..candidate_numbered(serial), quorum: if rng.chance(0.5) { quorum } else { none } }
 }
+
+fn World.stage(edit self, id: NodeId, epoch: Epoch, candidate: Candidate) {
+  @instruct(id, [Entry { epoch, fact: :staged(candidate) }])
+}
+
+fn World.withdraw(edit self, id: NodeId, epoch: Epoch, candidate: Candidate) {
+  @instruct(id, [Entry { epoch, fact: :withdrawal(candidate) }])
+}
+
+fn World.ban(edit self, id: NodeId, ban: Ban) { @instruct(id, [ban_entry(ban)]) }
 
 fn World.report_match(edit self, id: NodeId, canary: Canary, epoch: Epoch, candidate: Candidate) {
   @report(id, Report { device: :canary(canary), epoch, measurement: candidate.baseline.digest })
