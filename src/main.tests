@@ -1164,3 +1164,48 @@ test "no node passes or votes for anything against an instruction that waited fo
     }
   })
 }
+
+test "a node that catches up learns the bans with the promotion" with scenarios {
+  input = """
+    baseline v1 a1
+    crash n3
+    stage v2 b2 epoch 1
+    report c1 b2 epoch 1 at n1
+    report c2 b2 epoch 1 at n2
+    report c4 b2 epoch 1 at n1
+    wait 20
+    revoke b2 at n1
+    retire epoch 0 at n1
+    wait 17
+    crash n2
+    restart n3
+    wait 3
+    report kiosk b2 epoch 1 at n3
+    report meter a1 epoch 0 at n3
+    wait 20
+    """
+  events = """
+        0  n3 crashed
+        0  the operator stages v2 (b2) for epoch 1
+        0  n1 judged c1 (b2) in epoch 1: unknown-epoch
+        0  n2 judged c2 (b2) in epoch 1: unknown-epoch
+        0  n1 judged c4 (b2) in epoch 1: unknown-epoch
+        5  n1 promoted v2 (b2) for epoch 1
+        6  n2 promoted v2 (b2) for epoch 1
+       20  the operator revokes b2 at n1
+       20  the operator retires epoch 0 at n1
+       37  n2 crashed
+       37  n3 restarted in epoch 0
+       40  n3 promoted v2 (b2) for epoch 1
+       40  n3 judged kiosk (b2) in epoch 1: revoked
+       40  n3 judged meter (a1) in epoch 0: retired
+       60  the script ends, and the faults stop
+       60  n2 restarted in epoch 1
+       67  settled; the network lost 0 of 56 messages
+       67  candidate v2 (b2) for epoch 1: promoted, and revoked
+       67  n1 is in epoch 1 with baseline v2 (b2); retired through epoch 0; revoked b2
+       67  n2 is in epoch 1 with baseline v2 (b2); retired through epoch 0; revoked b2
+       67  n3 is in epoch 1 with baseline v2 (b2); retired through epoch 0; revoked b2
+    """
+  expect_run("--nodes 3 --canaries 5 --quorum 3", input, events)
+}
