@@ -281,14 +281,19 @@ fn Node.record(edit self, entry: Entry) -> Bool {
   true
 }
 
+// The message has every ban that the node knows.
+spec fn Node.shares_bans(self, message: Message) -> Bool {
+  every ban: Ban {
+    if knows_ban(@journal, ban) { knows_ban(message.entries, ban) }
+  }
+}
+
 // Every ban, and all that the node knows of the open elections. It's sent again and again, so
 // nothing has to be acknowledged, and a restart has no conversation to resume.
 pub fn Node.gossip(self) -> Message {
   claim result.from == @id
   claim every entry in result.entries { @journal.has(entry) }
-  claim every ban: Ban {
-    if knows_ban(@journal, ban) { knows_ban(result.entries, ban) }
-  }
+  claim @shares_bans(result)
 
   var entries = @bans.heard.map(ban => ban_entry(ban))
   for epoch, round in @rounds {
@@ -306,6 +311,8 @@ pub fn Node.receive(edit self, message: Message) -> Message? {
   claim if result is some(notices) {
     notices.from == @id and every entry in notices.entries { @journal.has(entry) }
   }
+
+  claim if result is some(notices) { @shares_bans(notices) }
 
   @learn(message.entries)
   if message.reached < @epoch() { @notices_after(message.reached) } else { none }
