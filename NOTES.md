@@ -26,6 +26,7 @@ None.
    never retired.
 10. A restarted node casts no vote and gives no verdict until it knows every instruction that waited
     for it.
+11. A node never hears of a promotion without the retirements and revocations that its sender knew.
 
 ## Other rules
 - A report is judged against the baseline of the epoch that it's tagged with. So a device that never
@@ -58,8 +59,8 @@ None.
 - A staging's line shows its quorum whenever the script gave one, even one that equals `--quorum`.
   Withdrawals and the nodes' logs don't show it.
 - An error message that lists a script's forms names all that there are today.
-- Retirements and revocations travel in gossip, and not in promotion notices. So a node that's
-  catching up may pass a revoked baseline until the next gossip reaches it.
+- Retirements and revocations travel in gossip and in promotion notices. So a node may pass a revoked
+  baseline until it gets a message from one that knew of the revocation.
 - A node logs each different retirement once, even one that a higher one already covers.
 - Only messages between nodes are lost. An instruction or a report waits for a node that's down.
 - A node that restarts takes its instructions first, and then judges its reports in the order they

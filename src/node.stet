@@ -318,11 +318,13 @@ pub fn Node.receive(edit self, message: Message) -> Message? {
   if message.reached < @epoch() { @notices_after(message.reached) } else { none }
 }
 
+// The bans go too, or the peer would pass a baseline that this node knows better than to trust.
 fn Node.notices_after(self, reached: Epoch) -> Message {
   claim result.from == @id
   claim every entry in result.entries { @journal.has(entry) }
+  claim @shares_bans(result)
 
-  var entries = List<Entry>()
+  var entries = @bans.heard.map(ban => ban_entry(ban))
   for at in reached..@epoch() {
     epoch = at + 1
     round = @rounds.get(epoch) else panic("each winner came from its epoch's round")
