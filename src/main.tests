@@ -752,7 +752,7 @@ test "staging a build again with a lower quorum gets past a broken canary" with 
         0  n1 promoted v2 (b2b2) for epoch 1
         0  the script ends, and the faults stop
         7  settled; the network lost 0 of 0 messages
-        7  candidate v2 (b2b2) for epoch 1: passed over for v2 (b2b2)
+        7  candidate v2 (b2b2) for epoch 1: promoted by a later staging, with quorum 4
         7  candidate v2 (b2b2) for epoch 1: promoted
         7  n1 is in epoch 1 with baseline v2 (b2b2)
     """
@@ -1208,4 +1208,35 @@ test "a node that catches up learns the bans with the promotion" with scenarios 
        67  n3 is in epoch 1 with baseline v2 (b2); retired through epoch 0; revoked b2
     """
   expect_run("--nodes 3 --canaries 5 --quorum 3", input, events)
+}
+
+test "only a build of the same name and digest is promoted by an earlier staging" with scenarios {
+  input = """
+    baseline v1 a1
+    stage v2 b2 epoch 1
+    report c1 b2 epoch 1
+    report c2 b2 epoch 1
+    report c3 b2 epoch 1
+    stage v2 b2 epoch 1 quorum 5
+    stage fix b2 epoch 1
+    stage v2 c3 epoch 1
+    """
+  events = """
+        0  the operator stages v2 (b2) for epoch 1
+        0  n1 judged c1 (b2) in epoch 1: unknown-epoch
+        0  n1 judged c2 (b2) in epoch 1: unknown-epoch
+        0  n1 judged c3 (b2) in epoch 1: unknown-epoch
+        0  n1 promoted v2 (b2) for epoch 1
+        0  the operator stages v2 (b2) for epoch 1 with quorum 5
+        0  the operator stages fix (b2) for epoch 1
+        0  the operator stages v2 (c3) for epoch 1
+        0  the script ends, and the faults stop
+        7  settled; the network lost 0 of 0 messages
+        7  candidate v2 (b2) for epoch 1: promoted
+        7  candidate v2 (b2) for epoch 1: promoted by an earlier staging, with quorum 3
+        7  candidate fix (b2) for epoch 1: passed over for v2 (b2)
+        7  candidate v2 (c3) for epoch 1: passed over for v2 (b2)
+        7  n1 is in epoch 1 with baseline v2 (b2)
+    """
+  expect_run("--nodes 1 --canaries 5 --quorum 3", input, events)
 }
