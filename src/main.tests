@@ -1240,3 +1240,51 @@ test "only a build of the same name and digest is promoted by an earlier staging
     """
   expect_run("--nodes 1 --canaries 5 --quorum 3", input, events)
 }
+
+// An operator stages a few builds for epoch 1 again and again, for seven canaries.
+fn restaging_actions(take rng: random.Rng) -> List<Text> {
+  var actions = List<Text>()
+  for _ in 0..rng.below(20) {
+    digest = "a{rng.between(2, 3)}"
+    quorum = if rng.chance(0.6) { "quorum {rng.between(4, 7)}" } else { "" }
+    match rng.below(4) {
+      0..=1 => actions.push("stage v{rng.between(2, 3)} {digest} epoch 1 {quorum}")
+      2 => for canary in 1..=7 {
+        if rng.chance(0.7) { actions.push("report c{canary} {digest} epoch 1") }
+      }
+      else => actions.push("wait {rng.below(30)}")
+    }
+  }
+
+  actions
+}
+
+test "a staging that lost says which other build won, or else which staging and by what quorum" (
+  seed: u64,
+  usual_quorum: QuorumOfSeven,
+) with scenarios {
+  set_time_limit(120s)
+  options = "--seed {seed} --canaries 7 --quorum {usual_quorum}"
+  with_tool(() => {
+    var builds = List<Text>(), quorums = List<Int>(), outcomes = List<Text>()
+    for event in events_of(options, restaging_actions(random.new(seed))) {
+      words = event.words().list()
+      if words is [_, _, "stages", name, digest, ..] {
+        builds.push("{name} {digest}")
+        quorums.push(if event.contains("quorum") { number_in(words[10]) } else { usual_quorum })
+      }
+
+      if words[0] == "candidate" { outcomes.push(words[6..].join(" ")) }
+    }
+
+    winner = outcomes.find("promoted") else return
+    for at, outcome in outcomes {
+      if builds[at] != builds[winner] {
+        expect outcome == "passed over for {builds[winner]}"
+      } else if at != winner {
+        which = if at < winner { "a later" } else { "an earlier" }
+        expect outcome == "promoted by {which} staging, with quorum {quorums[winner]}"
+      }
+    }
+  })
+}
