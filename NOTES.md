@@ -55,7 +55,7 @@ None.
   and digest wins the epoch, withdrawing the later one is reported as too late.
 - A quorum belongs to one staging, so a build that's staged again without one needs `--quorum`.
   Staging it again with a higher one is only a request too: the earlier staging still wins if its
-  own quorum voted first, and the later one is then passed over.
+  own quorum voted first.
 - A staging's line shows its quorum whenever the script gave one, even one that equals `--quorum`.
   Withdrawals and the nodes' logs don't show it.
 - An error message that lists a script's forms names all that there are today.

@@ -66,6 +66,9 @@ pub fn fate(tick: Int, node: Node, staging: Staging, was_withdrawn: Bool) {
     if is_too_late { "promoted, as the withdrawal came too late" } else { "withdrawn" }
   } else if winner == candidate {
     "promoted"
+  } else if winner is some(twin) and twin.baseline == candidate.baseline {
+    which = if twin.serial > candidate.serial { "a later" } else { "an earlier" }
+    "promoted by {which} staging, with quorum {twin.votes_needed(node.fleet)}"
   } else if winner is some(other) {
     "passed over for {describe(other.baseline)}"
   } else if node.knows(Entry { epoch, fact: :dropped(candidate) }) {
