@@ -1288,3 +1288,49 @@ test "a staging that lost says which other build won, or else which staging and 
     }
   })
 }
+
+test "a report that finds every node down goes to the first that restarts" with scenarios {
+  input = """
+    baseline v1 a1
+    crash n1
+    crash n2
+    crash n3
+    report meter ff epoch 0 at n2
+    report kiosk a1 epoch 0
+    report gate a1 epoch 1 at n2
+    report pump a1 epoch 0 at n1
+    restart n2
+    restart n3
+    wait 500
+    """
+  events = """
+        0  n1 crashed
+        0  n2 crashed
+        0  n3 crashed
+        0  n2 restarted in epoch 0
+        0  n2 judged meter (ff) in epoch 0: drift
+        0  n2 judged kiosk (a1) in epoch 0: pass
+        0  n2 judged gate (a1) in epoch 1: unknown-epoch
+        0  n3 restarted in epoch 0
+      500  the script ends, and the faults stop
+      500  n1 restarted in epoch 0
+      500  n1 judged pump (a1) in epoch 0: pass
+      507  settled; the network lost 0 of 406 messages
+      507  n1 is in epoch 0 with baseline v1 (a1)
+      507  n2 is in epoch 0 with baseline v1 (a1)
+      507  n3 is in epoch 0 with baseline v1 (a1)
+    """
+  expect_run("--nodes 3 --canaries 5 --quorum 3", input, events)
+}
+
+test "a report that finds every node down leaves a seed's later crashes as they were"
+    with scenarios {
+  actions = ["crash n1", "crash n2", "report k a1 epoch 0", "restart n1", "wait 30"]
+  with_tool(() => {
+    input = "baseline v1 a1\n{actions.join("\n")}"
+    result = run_command("- --seed 1 --nodes 2 --crash 5", input: input)
+    expect result.stdout.contains(
+      "pass\n   13  n1 crashed\n   20  n1 restarted in epoch 0\n   30  "
+    )
+  })
+}
