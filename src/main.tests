@@ -1334,3 +1334,47 @@ test "a report that finds every node down leaves a seed's later crashes as they 
     )
   })
 }
+
+data AskedReport { device: Text, node: Text? }
+
+// Follows the transcript with one queue for the whole fleet. A `show` marks each report's arrival.
+test "each report is judged once, in its turn, as soon as a node that may judge it is running" (
+  seed: u64,
+) with scenarios {
+  set_time_limit(120s)
+  var actions = List<Text>(), to_come = Deque<AskedReport>()
+  for action in outage_actions(random.new(seed)) {
+    words = action.words().list()
+    if words is ["report", device, ..] {
+      actions.push("show")
+      to_come.push_back(AskedReport { device, node: words.get(6) })
+    }
+
+    actions.push(action)
+  }
+
+  with_tool(() => {
+    var waiting = List<AskedReport>(), running = Set.of<Text>(["n1", "n2", "n3"])
+    for event in events_of("--seed {seed} --crash 3", actions) {
+      words = event.words().list()
+      if words is [node, "judged", device, ..] {
+        turn = waiting.find_where(report => (report.node else node) == node)
+          else panic("{event}, which wasn't waiting")
+        expect running.has(node) and waiting.remove(turn).device == device
+      } else if words[1] is not "promoted" | "dropped" {
+        for report in waiting {
+          expect if report.node is some(node) { not running.has(node) } else { running.is_empty() }
+        }
+      }
+
+      match words {
+        [node, "crashed"] => _ = running.swap_remove(node)
+        [node, "restarted", ..] => running.add(node)
+        ["n3", "is", ..] => if to_come.pop_front() is some(report) { waiting.push(report) }
+        else => {}
+      }
+    }
+
+    expect waiting.is_empty() and to_come.is_empty()
+  })
+}
