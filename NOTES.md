@@ -27,6 +27,8 @@ None.
 10. A restarted node casts no vote and gives no verdict until it knows every instruction that waited
     for it.
 11. A node never hears of a promotion without the retirements and revocations that its sender knew.
+12. Each report is judged exactly once, and one that names no node never waits while a node is
+    running.
 
 ## Other rules
 - A report is judged against the baseline of the epoch that it's tagged with. So a device that never
@@ -46,7 +48,7 @@ None.
 - If one name is staged for two epochs, `withdraw` only takes the latest staging, and the other can
   still be promoted.
 - A canary's own report is judged before it's counted, so the ones that promote a candidate are
-  unknown-epoch. Each report is judged once.
+  unknown-epoch.
 - Epochs are promoted in order. A candidate for a later epoch waits, and one for an epoch that's
   already decided is passed over.
 - Withdrawing a candidate doesn't bring back the one that it replaced, even at a node that hears of
@@ -66,6 +68,8 @@ None.
 - A node that restarts takes its instructions first, and then judges its reports in the order they
   came. Votes that it cast before the crash still count. But a build that was staged and then
   replaced while it was down gets none from it, whenever its canaries matched.
+- A report that names no node, and finds them all down, goes to the first that restarts, in the order
+  it came among that node's waiting reports. Nodes that restart together do so from n1 up.
 - A node that crashes by chance restarts within 30 ticks.
 - Each run starts a new fleet. The nodes' logs are in a temporary folder, which is removed when the
   run ends, unless a signal kills it. Each node keeps files open, so the system's limit on those also

@@ -16,12 +16,15 @@ const max_downtime = 30  // In ticks, after a crash that the script didn't ask f
 // `crash` is each running node's chance of crashing at each tick.
 pub data Faults { loss: Percent, max_delay: Delay, crash: Percent }
 
+// The reports that have to wait are numbered in the order they came.
+data WaitingReport { number: Int, report: Report }
+
 // Instructions and reports wait for a node that's down, and aren't lost.
 type Outage {
   last_seen: Node,  // This is only for the audit and the transcript. The restart reads the disk.
   ends_at: Int?,
   instructions: List<Entry> = [],
-  reports: List<Report> = [],
+  reports: List<WaitingReport> = [],
 }
 
 type Machine = up(Collector) | down(Outage)
@@ -34,6 +37,8 @@ pub type Cluster {
   network: Network,
   audit: Audit,
   machines: List<Machine>,
+  unclaimed: List<WaitingReport> = [],  // Those that named no node, and found them all down.
+  report_count: Int = 0,
   was_withdrawn: Map<Staging, Bool> = Map(),  // For each candidate that the operator has staged.
   now: Int = 0,
   last_change: Int = 0,  // The last tick at which a node learned something.
@@ -68,7 +73,14 @@ pub fn Cluster.perform(edit self, action: Action) {
         transcript.ban(@now, ban, at)
         @instruct(ban_entry(ban), at)
       }
-      :report(report, at) => @ask(at else @pick_node(), report)
+      :report(report, at) => {
+        @report_count += 1
+        if (at else @pick_node()) is some(id) {
+          @ask(id, report)
+        } else {
+          @unclaimed.push(WaitingReport { number: @report_count, report })
+        }
+      }
       :crash(id) => @crash(id, ends_at: none)
       :restart(id) => @restart(id)
       :wait(ticks) => for _ in 0..ticks { @tick() }
@@ -137,13 +149,15 @@ fn Cluster.tell(edit self, id: NodeId, instructions: [Entry]) {
 }
 
 // A device that names no node finds one that's running, if there is one.
-fn Cluster.pick_node(edit self) -> NodeId {
+fn Cluster.pick_node(edit self) -> NodeId? {
   var running = List<NodeId>()
   for id, machine in @machines {
     if machine is :up(_) { running.push(id) }
   }
 
-  @rng.choice(running) else @rng.below(@machines.size)
+  // Every such report takes one draw. Leaving this one out would change what existing seeds replay.
+  if running.is_empty() { _ = @rng.below(@machines.size) }
+  @rng.choice(running)
 }
 
 fn Cluster.ask(edit self, id: NodeId, take report: Report) {
@@ -154,7 +168,7 @@ fn Cluster.ask(edit self, id: NodeId, take report: Report) {
 
   known_count = @machines[id].node().journal.size
   match edit @machines[id] {
-    :down(outage) => outage.reports.push(report)
+    :down(outage) => outage.reports.push(WaitingReport { number: @report_count, report })
     :up(collector) => {
       reached = collector.node.epoch()
       verdict = collector.take_report(report)
@@ -244,7 +258,7 @@ fn Cluster.restart(edit self, id: NodeId) {
 
   :down(outage) = @machines[id] else return
   instructions = outage.instructions
-  reports = outage.reports
+  reports = (outage.reports + replace(edit @unclaimed, [])).sorted_by(waiting => waiting.number)
   collector = Collector.open(@folder, @fleet, id)
   transcript.event(@now, "{node_name(id)} restarted in epoch {collector.node.epoch()}")
   logging.info("restarted", [("node", "{node_name(id)}")])
@@ -252,7 +266,7 @@ fn Cluster.restart(edit self, id: NodeId) {
 
   @machines[id] = :up(collector)
   @tell(id, instructions)
-  for report in reports { @ask(id, report) }
+  for waiting in reports { @ask(id, waiting.report) }
 }
 
 fn Cluster.show(self) {
