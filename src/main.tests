@@ -1378,3 +1378,56 @@ test "each report is judged once, in its turn, as soon as a node that may judge 
     expect waiting.is_empty() and to_come.is_empty()
   })
 }
+
+test "a withdrawal that comes after the promotion is logged, and changes nothing" with scenarios {
+  input = """
+    baseline v1 a1
+    stage v2 b2 epoch 1
+    report c1 b2 epoch 1
+    wait 50
+    withdraw v2
+    """
+  stdout = """
+    to replay: --seed 1 --nodes 1 --canaries 1 --quorum 1 --loss 0 --max-delay 1 --crash 0
+        0  the operator stages v2 (b2) for epoch 1
+        0  n1 judged c1 (b2) in epoch 1: unknown-epoch
+        0  n1 promoted v2 (b2) for epoch 1
+       50  the operator withdraws v2 (b2) for epoch 1
+       50  the script ends, and the faults stop
+       57  settled; the network lost 0 of 0 messages
+       57  candidate v2 (b2) for epoch 1: promoted, as the withdrawal came too late
+       57  n1 is in epoch 1 with baseline v2 (b2)
+
+    """
+  with_tool(() => {
+    result = run_command("- --nodes 1 --canaries 1 {no_faults} --log", input: input)
+    expect result.exit_code == 0 and result.stdout == stdout
+    expect result.stderr.contains(`withdrawal node="n1" candidate="v2" digest="b2" epoch=1 tick=50`)
+  })
+}
+
+test "a late withdrawal is logged each time, by just the nodes that are given it" with scenarios {
+  input = """
+    baseline v1 a1
+    stage v2 b2 epoch 1
+    report c1 b2 epoch 1 at n1
+    wait 50
+    crash n3
+    withdraw v2
+    wait 10
+    withdraw v2 at n2
+    withdraw v2 at n3
+    wait 10
+    """
+  with_tool(() => {
+    log = run_command("- --canaries 1 {no_faults} --log", input: input).stderr
+    expect log.lines().filter_map(line => line.cut_text("withdrawal ").1).join("\n")
+      == [
+        `node="n1" candidate="v2" digest="b2" epoch=1 tick=50`,
+        `node="n2" candidate="v2" digest="b2" epoch=1 tick=50`,
+        `node="n2" candidate="v2" digest="b2" epoch=1 tick=60`,
+        `node="n3" candidate="v2" digest="b2" epoch=1 tick=70`,
+        `node="n3" candidate="v2" digest="b2" epoch=1 tick=70`,
+      ].join("\n")
+  })
+}
