@@ -1,4 +1,5 @@
 import codec
+import random
 import sim
 import system { FakeDisk, FakeLog }
 import ./node { ban_entry }
@@ -120,4 +121,42 @@ test "bans survive a power failure, and are logged just when they're first heard
   expect restarted.node.judge(match_of(0, v2)) == :revoked
   expect Log.lines.filter(line => line.starts_with("info: re"))
     == [`info: retirement node="n1" epoch=7`, `info: revocation node="n1" digest="b2"`]
+}
+
+test "a withdrawal is logged if it's news, and whenever the operator gives it too late" (
+  seed: u64,
+) {
+  var rng = random.new(seed), collector = Collector.open("data", lone_node, 0)
+  var known = Set<Entry>(), expected = List<Text>()
+  for step in 0..8 {
+    reached = collector.node.epoch()
+    journal = copy collector.node.journal
+    is_from_operator = rng.chance(0.7)
+    withdrawals =
+      List.filled_by(rng.below(4), _ => Entry { epoch: rng.between(1, 3), fact: :withdrawal(v2) })
+    for entry in withdrawals {
+      is_logged = if entry.epoch <= reached { is_from_operator } else { not known.has(entry) }
+      if is_logged {
+        expected.push(
+          `info: withdrawal node="n1" candidate="v2" digest="b2" ` + "epoch={entry.epoch}"
+        )
+      }
+
+      known.add(entry)
+    }
+
+    if is_from_operator {
+      collector.learn(withdrawals)
+    } else {
+      _ = collector.receive(Message { from: 1, reached: 0, entries: withdrawals })
+    }
+
+    expect Log.lines.filter(line => line.contains("withdrawal")).sorted() == expected.sorted()
+    expect collector.node.journal[journal.size..].all(entry => entry.epoch > reached)
+
+    if step % 3 == 1 {
+      collector.learn([Entry { epoch: reached + 1, fact: :staged(v3) }])
+      _ = collector.take_report(Report { ..match_of(0, v3), epoch: reached + 1 })
+    }
+  }
 }
