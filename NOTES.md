@@ -64,6 +64,9 @@ None.
 - Retirements and revocations travel in gossip and in promotion notices. So a node may pass a revoked
   baseline until it gets a message from one that knew of the revocation.
 - A node logs each different retirement once, even one that a higher one already covers.
+- A node logs a withdrawal once if it's in time. One for an epoch that the node has reached has no
+  effect, but is logged in the same form each time the operator gives it to that node, and never when
+  it comes from a peer. After a restart, those come first among the instructions that waited.
 - Only messages between nodes are lost. An instruction or a report waits for a node that's down.
 - A node that restarts takes its instructions first, and then judges its reports in the order they
   came. Votes that it cast before the crash still count. But a build that was staged and then

@@ -1,4 +1,4 @@
-// A running node. Whatever it has learned is on its disk before it answers, sends or logs anything.
+// A running node. Whatever it has learned is on its disk before it answers, sends or logs it.
 import bytes { Bytes }
 import logging
 import server/wal
@@ -87,6 +87,11 @@ pub fn Collector.take_report(edit self, report: Report) -> Verdict {
 // Takes an instruction from the operator, or all those that waited for a restart.
 pub fn Collector.learn(edit self, instructions: [Entry]) {
   claim if succeeds { @is_saved() }
+
+  // A withdrawal that comes too late never gets into the journal, so `save` won't log it.
+  for entry in instructions {
+    if entry.fact is :withdrawal(_) and entry.epoch <= @node.epoch() { @log_entry(entry) }
+  }
 
   @node.take_instructions(instructions)
   @save()
