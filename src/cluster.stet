@@ -43,6 +43,8 @@ pub type Cluster {
   now: Int = 0,
   last_change: Int = 0,  // The last tick at which a node learned something.
 }
+  // A report that names no node never waits while a node is running.
+  claim @unclaimed.is_empty() or every machine in @machines { machine is :down(_) }
 
 // The nodes keep their logs in `folder`, which has to be empty.
 pub fn Cluster.start(folder: Path, fleet: Fleet, faults: Faults, seed: u64) -> Cluster {
@@ -255,6 +257,12 @@ fn Cluster.crash(edit self, id: NodeId, ends_at: Int?) {
 fn Cluster.restart(edit self, id: NodeId) {
   claim if audit.has_objected() { fails Violation(_) }
   claim if succeeds { audit.check_restart.calls.size == Collector.open.calls.size }
+
+  // The node is given all the instructions that waited, in one step, before any report.
+  claim Cluster.tell.calls.size <= 1
+  claim before Cluster.ask(_, _, _) {
+    (old @machines)[id] is :down(outage) and Cluster.tell(_, id, outage.instructions) returned _
+  }
 
   :down(outage) = @machines[id] else return
   instructions = outage.instructions

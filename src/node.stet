@@ -3,7 +3,7 @@ import ./bans { Ban, Bans }
 import ./firmware { Baseline, Digest, Verdict }
 import ./fleet { Canary, Epoch, Fleet, NodeId, canary_name }
 import ./round { Candidate, Fact, Round, is_decided_by }
-import ./rules { is_covered, is_lawful, knows_ban, may_follow, promotion_count }
+import ./rules { is_called_off, is_covered, is_lawful, knows_ban, may_follow, promotion_count }
 
 // A fact from the election for `epoch`. Bans are filed under epoch 0, which has no election.
 pub data Entry { epoch: Epoch, fact: Fact }
@@ -191,21 +191,79 @@ pub fn Node.take_report(edit self, report: Report) -> Verdict {
 // Follows the operator's instructions in turn, but holds back its votes until it has the last,
 // which may call off a candidate that an earlier one staged.
 pub fn Node.take_instructions(edit self, instructions: [Entry]) {
+  require every entry in instructions { entry.fact is :staged(_) | :withdrawal(_) | :ban(_) }
   claim @grew_from(old self, instructions)
   claim @has_heard(instructions)
 
-  last = instructions.last() else return
-  earlier = instructions[..instructions.size - 1]
-  for entry in earlier { @learn([entry], may_elect: false) }
-  @learn([last])
-  if not earlier.is_empty() { @decide_next_epochs() }
+  // Each new vote comes after all the instructions, but for those about an epoch that was over.
+  claim every at, entry in @journal {
+    if entry.fact is :vote(_, _) and not (old @journal).has(entry) {
+      every instruction in instructions {
+        if is_timely_instruction(instruction, old @winners.size) { @journal[..at].has(instruction) }
+      }
+    }
+  }
+
+  // So none is for a candidate that they withdraw, replace or revoke.
+  claim every entry in @journal {
+    if entry.fact is :vote(_, candidate) and is_called_off(instructions, entry.epoch, candidate) {
+      (old @journal).has(entry)
+    }
+  }
+
+  var changed = Set<Epoch>()
+  for at, entry in instructions {
+    invariant @grew_from(old self, instructions) and @has_heard(instructions[..at])
+    invariant @has_held_back_since(old self)
+
+    for epoch in changed {
+      while @decide(epoch, may_elect: false) {}
+    }
+
+    changed = @take_in([entry])
+  }
+
+  if instructions.size > 1 { changed.add(@epoch() + 1) }  // For the votes that were held back.
+  spec informed = @journal
+  @decide_all(changed)
+
+  prove every entry in @journal {
+    if entry.fact is :vote(_, candidate) and is_called_off(instructions, entry.epoch, candidate) {
+      informed.has(entry)
+    }
+  } by {
+    if entry.fact is :vote(canary, candidate) and @fleet.home(canary) == @id {
+      rules.no_vote_against(
+        @fleet, instructions, informed, @journal, entry.epoch, canary, candidate,
+      )
+    }
+  }
+}
+
+// The node has no new vote or promotion.
+spec fn Node.has_held_back_since(self, before: Node) -> Bool {
+  @winners.size == before.winners.size and every entry in @journal {
+    if entry.fact is :vote(_, _) | :promoted(_) { before.journal.has(entry) }
+  }
 }
 
 // Records what's new, and then casts the ballots and makes the promotions that follow from it.
-// Without `may_elect`, it only refuses and drops.
-pub fn Node.learn(edit self, entries: [Entry], may_elect: Bool = true) {
+pub fn Node.learn(edit self, entries: [Entry]) {
   claim @grew_from(old self, entries)
   claim @has_heard(entries)
+
+  changed = @take_in(entries)
+  @decide_all(changed)
+}
+
+// Records what's new, and returns the epochs whose elections that bears on.
+fn Node.take_in(edit self, entries: [Entry]) -> Set<Epoch> {
+  claim @grew_from(old self, entries)
+  claim @has_heard(entries)
+  claim @winners.size >= old @winners.size
+  claim if every entry in entries { entry.fact is not :vote(_, _) | :promoted(_) } {
+    @has_held_back_since(old self)
+  }
 
   var changed = Set<Epoch>()
   for at, entry in entries {
@@ -220,11 +278,18 @@ pub fn Node.learn(edit self, entries: [Entry], may_elect: Bool = true) {
     }
   }
 
-  for epoch in changed {
-    while @decide(epoch, may_elect) {}
+  changed
+}
+
+fn Node.decide_all(edit self, epochs: Set<Epoch>) {
+  claim @grew_from(old self, [])
+  claim @winners.size >= old @winners.size
+
+  for epoch in epochs {
+    while @decide(epoch) {}
   }
 
-  if may_elect and not changed.is_empty() { @decide_next_epochs() }
+  if not epochs.is_empty() { @decide_next_epochs() }
 }
 
 fn Node.open_elections_with(self, digest: Digest) -> List<Epoch> {
@@ -243,6 +308,7 @@ fn Node.decide_next_epochs(edit self) {
 fn Node.decide(edit self, epoch: Epoch, may_elect: Bool = true, only: Canary? = none) -> Bool {
   claim @grew_from(old self, [])
   claim @winners.size >= old @winners.size
+  claim if not may_elect { @has_held_back_since(old self) }
 
   round = @rounds.get(epoch) else return false
   proposals = round.proposals(@bans, may_elect: may_elect and epoch == @epoch() + 1, only: only)

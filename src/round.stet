@@ -222,6 +222,7 @@ fn Round.refusals(self, candidate: Candidate) -> Int {
 // `may_elect`, it leaves out votes and promotions, and with `only`, every other canary's ballots.
 pub fn Round.proposals(self, bans: Bans, may_elect: Bool, only: Canary? = none) -> List<Fact> {
   claim every fact in result { is_decided_by(@fleet, @node, fact) }
+  claim every fact in result { may_elect or fact is :refusal(_, _) | :dropped(_) }
 
   (first, end) = if only is some(canary) { (canary, canary + 1) } else { (0, @fleet.canaries) }
   var proposals = List<Fact>()

@@ -120,6 +120,41 @@ pub proof fn no_later_vote(
   }
 }
 
+// The same goes for a candidate that the instructions call off, once the node has them all but
+// those that came too late.
+pub proof fn no_vote_against(
+  fleet: Fleet,
+  instructions: [Entry],
+  known: [Entry],
+  journal: [Entry],
+  epoch: Epoch,
+  canary: Canary,
+  candidate: Candidate,
+) {
+  require is_lawful(fleet, fleet.home(canary), journal), known.is_prefix_of(journal)
+  require every entry in instructions {
+    if entry.epoch > promotion_count(known) and entry.fact is :staged(_) | :withdrawal(_) {
+      known.has(entry)
+    }
+  }
+
+  require every ban: Ban {
+    if knows_ban(instructions, ban) { knows_ban(known, ban) }
+  }
+
+  spec vote = Entry { epoch, fact: :vote(canary, candidate) }
+  claim if journal.has(vote) and is_called_off(instructions, epoch, candidate) { known.has(vote) }
+
+  if journal.find(vote) is some(at)
+      and at >= known.size
+      and is_called_off(instructions, epoch, candidate) {
+    prove may_follow(fleet, fleet.home(canary), journal[..at], vote)
+    prove journal[..at] == known + journal[known.size..at]
+    prove epoch > promotion_count(known)
+    no_later_vote(fleet, known, journal, epoch, canary, candidate)
+  }
+}
+
 // A node only refuses a candidate that it knows to be called off.
 pub proof fn refusal_has_cause(
   fleet: Fleet,
