@@ -148,9 +148,6 @@ pub proof fn no_vote_against(
   if journal.find(vote) is some(at)
       and at >= known.size
       and is_called_off(instructions, epoch, candidate) {
-    prove may_follow(fleet, fleet.home(canary), journal[..at], vote)
-    prove journal[..at] == known + journal[known.size..at]
-    prove epoch > promotion_count(known)
     no_later_vote(fleet, known, journal, epoch, canary, candidate)
   }
 }
