@@ -324,6 +324,20 @@ test "several instructions at once end as if the node had heard them all before 
     var expected = copy node
     expected.learn(instructions)
     node.take_instructions(instructions)
-    expect Set.of(node.journal) == Set.of(expected.journal)
+    expect expected.journal.all(entry => node.knows(entry))
+
+    // It may also have refused and dropped a loser, before the winner closed that election.
+    for entry in node.journal.filter(entry => not expected.knows(entry)) {
+      expect entry.fact is :refusal(_, _) | :dropped(_) and entry.epoch <= expected.epoch()
+    }
   }
+}
+
+test "a loser that's called off by an earlier instruction is dropped before the winner is promoted" {
+  var node = node_after([])
+  node.hear_matches([0, 1, 4], 1, v3)
+  stagings = [v3, v2].map(candidate => Entry { epoch: 1, fact: :staged(candidate) })
+  node.take_instructions(stagings + [ban_entry(:retirement(0))])
+  expect node.journal.filter(entry => entry.fact is :dropped(_) | :promoted(_))
+    == [Entry { epoch: 1, fact: :dropped(v2) }, Entry { epoch: 1, fact: :promoted(v3) }]
 }
