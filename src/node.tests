@@ -327,9 +327,9 @@ test "several instructions at once end as if the node had heard them all before 
     expect expected.journal.all(entry => node.knows(entry))
 
     // It may also have refused and dropped a loser, before the winner closed that election.
-    for entry in node.journal.filter(entry => not expected.knows(entry)) {
-      expect entry.fact is :refusal(_, _) | :dropped(_) and entry.epoch <= expected.epoch()
-    }
+    extras = node.journal.filter(entry => not expected.knows(entry))
+    expect extras.all(entry => entry.fact is :refusal(_, _) | :dropped(_))
+    expect extras.all(entry => entry.epoch <= expected.epoch())
   }
 }
 
