@@ -31,49 +31,25 @@ None.
     running.
 
 ## Other rules
-- A report is judged against the baseline of the epoch that it's tagged with. So a device that never
-  upgrades, and says so, passes until that epoch is retired or its digest is revoked.
-- A withdrawal is a request, since a node that's out of reach may have promoted the candidate
-  already. It succeeds unless the candidate's own quorum voted before their nodes heard of it, and
-  the operator is told if it came too late.
-- A withdrawn, replaced or revoked candidate is dropped as soon as its own quorum is out of reach.
-- A later candidate for an epoch replaces an earlier one, just as if the earlier had been withdrawn.
+- A withdrawn, replaced or revoked candidate is dropped as soon as its own quorum is out of reach,
+  but a node drops it only once it has heard the staging.
+- Withdrawing a candidate doesn't bring back the one that it replaced, even at a node that hears of
+  the withdrawal before the staging. Nor does revoking its digest.
 - A match doesn't expire. It counts for that digest and that epoch, even if it came before the
   candidate was staged, or the canary reports something else afterward. So a build can be promoted
-  though every canary has since left it, and a withdrawn build that's staged again needs no new
-  reports.
+  though every canary has since left it, and a build that's staged again needs no new reports.
 - Canaries are dealt to their home nodes in turn: c1 to n1, c2 to n2 and so on. A canary may report to
   any node, but gets no ballot while its home is down. So one node that's down can hold up an
   election, the dropping of a candidate, or the fix that follows it.
-- If one name is staged for two epochs, `withdraw` only takes the latest staging, and the other can
-  still be promoted.
-- A canary's own report is judged before it's counted, so the ones that promote a candidate are
-  unknown-epoch.
-- Epochs are promoted in order. A candidate for a later epoch waits, and one for an epoch that's
-  already decided is passed over.
-- Withdrawing a candidate doesn't bring back the one that it replaced, even at a node that hears of
-  the withdrawal before the staging. Nor does revoking its digest.
-- Each `stage` line makes a new candidate, even of the same build. If an earlier staging of that name
-  and digest wins the epoch, withdrawing the later one is reported as too late.
-- A quorum belongs to one staging, so a build that's staged again without one needs `--quorum`.
-  Staging it again with a higher one is only a request too: the earlier staging still wins if its
-  own quorum voted first.
 - A staging's line shows its quorum whenever the script gave one, even one that equals `--quorum`.
   Withdrawals and the nodes' logs don't show it.
 - An error message that lists a script's forms names all that there are today.
-- Retirements and revocations travel in gossip and in promotion notices. So a node may pass a revoked
-  baseline until it gets a message from one that knew of the revocation.
-- A node logs each different retirement once, even one that a higher one already covers.
-- A node logs a withdrawal once if it's in time. One for an epoch that the node has reached has no
-  effect, but is logged in the same form each time the operator gives it to that node, and never when
-  it comes from a peer. After a restart, those come first among the instructions that waited.
-- Only messages between nodes are lost. An instruction or a report waits for a node that's down.
-- A node that restarts takes its instructions first, and then judges its reports in the order they
-  came. Votes that it cast before the crash still count. But a build that was staged and then
-  replaced while it was down gets none from it, whenever its canaries matched.
-- A report that names no node, and finds them all down, goes to the first that restarts, in the order
-  it came among that node's waiting reports. Nodes that restart together do so from n1 up.
-- A node that crashes by chance restarts within 30 ticks.
+- A node logs each different instruction once, even a retirement that a higher one already covers.
+  A staging or a withdrawal for an epoch that the node has reached has no effect. Such a staging
+  isn't logged. Such a withdrawal is logged each time the operator gives it to that node, and never
+  when it comes from a peer, and after a restart it comes first among the instructions that waited.
+- A node that crashes by chance restarts within 30 ticks. Nodes that restart together do so from n1
+  up.
 - Each run starts a new fleet. The nodes' logs are in a temporary folder, which is removed when the
   run ends, unless a signal kills it. Each node keeps files open, so the system's limit on those also
   limits `--nodes`.
