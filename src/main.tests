@@ -1,7 +1,9 @@
 // These tests run the real main on a simulated machine.
-import server/scenarios { CommandResult, main_host, run_command }
+import server/scenarios { CommandResult, main_host, run_command, write_file }
 
 const example: [u8] = embed "../examples/rollout.txt"
+const first_example: [u8] = embed "../examples/first.txt"
+const readme: [u8] = embed "../README.md"
 
 const no_faults = "--seed 1 --loss 0 --max-delay 1 --crash 0"
 
@@ -46,6 +48,21 @@ test "a whole run, with one node" with scenarios {
   with_tool(() => {
     expect run_command("- --nodes 1 --canaries 1 {no_faults}", input: input)
       == CommandResult { stdout }
+  })
+}
+
+// Whether the README has a block of code with just these lines.
+fn is_in_readme(block: Str) -> Bool {
+  readme.contains("\n\n{block.lines().map(line => "    {line}\n").join("")}\n")
+}
+
+test "the README's rollout runs as it's shown" with scenarios {
+  args = "examples/first.txt --seed 2"
+  expect is_in_readme(first_example.utf8_lossy()) and is_in_readme("stet build\ntmp/main {args}")
+  with_tool(() => {
+    write_file("examples/first.txt", first_example)
+    result = run_command(args)
+    expect result.exit_code == 0 and result.stderr == "" and is_in_readme(result.stdout)
   })
 }
 
