@@ -10,10 +10,32 @@ const no_faults = "--seed 1 --loss 0 --max-delay 1 --crash 0"
 fn with_tool(scene: fn()) { scenarios.run(main, autostart: false, scene) }
 
 // Runs a script whose first baseline is v1, and returns what it prints, without the ticks.
-fn events_of(options: Str, actions: [Str]) -> List<Text> {
+fn lines_of(options: Str, actions: [Str]) -> List<Text> {
   result = run_command("- {options}", input: "baseline v1 a1\n{actions.join("\n")}")
   expect result.exit_code == 0 and result.stderr == ""
-  result.stdout.lines()[1..].map(line => copy line[7..])
+  lines_in(result.stdout)
+}
+
+// What a run printed after its line of options, without the ticks.
+fn lines_in(stdout: Str) -> List<Text> { stdout.lines()[1..].map(line => copy line[7..]) }
+
+// The closing lines that say what became of each candidate.
+fn outcomes_of(options: Str, actions: [Str]) -> List<Text> {
+  lines_of(options, actions).filter(line => line.starts_with("candidate"))
+}
+
+// Runs a script with no faults, and compares all that it prints after the line of options.
+fn expect_run(sizes: Str, input: Str, events: Str) {
+  options = "--seed 1 {sizes} --loss 0 --max-delay 1 --crash 0"
+  with_tool(() => {
+    expect run_command("- {options}", input: input)
+      == CommandResult { stdout: "to replay: {options}\n{events}\n" }
+  })
+}
+
+// The lines of a script in which these canaries match a digest for epoch 1.
+fn matches_by(canaries: [Int], digest: Str) -> Text {
+  canaries.map(number => "report c{number} {digest} epoch 1").join("\n")
 }
 
 test "a whole run, with one node" with scenarios {
@@ -68,21 +90,21 @@ test "the README's rollout runs as it's shown" with scenarios {
 
 test "a node that's down doesn't hold up a quorum, and catches up later" with scenarios {
   with_tool(() => {
-    matches = ["c1", "c2", "c4"].map(canary => "report {canary} b2 epoch 1").join("\n")
-    events = events_of(no_faults, ["crash n3", "stage v2 b2 epoch 1", matches, "wait 20", "show"])
-    expect events.has("n3 is down, in epoch 0 with baseline v1 (a1)")
-    expect events.count(event => event == "n1 is in epoch 1 with baseline v2 (b2)") == 2
-    expect events.has("n3 is in epoch 1 with baseline v2 (b2)")
+    matches = matches_by([1, 2, 4], "b2")
+    lines = lines_of(no_faults, ["crash n3", "stage v2 b2 epoch 1", matches, "wait 20", "show"])
+    expect lines.has("n3 is down, in epoch 0 with baseline v1 (a1)")
+    expect lines.count(line => line == "n1 is in epoch 1 with baseline v2 (b2)") == 2
+    expect lines.has("n3 is in epoch 1 with baseline v2 (b2)")
   })
 }
 
 test "a withdrawal that every node is told of beats any later match" (seed: u8) with scenarios {
   with_tool(() => {
-    matches = [1, 2, 3, 4, 5].map(number => "report c{number} b2 epoch 1").join("\n")
+    matches = matches_by([1, 2, 3, 4, 5], "b2")
     actions = ["stage v2 b2 epoch 1", "wait 10", "withdraw v2", matches]
-    events = events_of("--seed {seed} --crash 10", actions)
-    expect events.count(event => event.ends_with("dropped v2 (b2) for epoch 1")) == 3
-    expect not events.any(event => event.contains("promoted v2"))
+    lines = lines_of("--seed {seed} --crash 10", actions)
+    expect lines.count(line => line.ends_with("dropped v2 (b2) for epoch 1")) == 3
+    expect not lines.any(line => line.contains("promoted v2"))
   })
 }
 
@@ -96,7 +118,7 @@ test "a withdrawal stops a build that was staged again at just one node" with sc
     "report c4 b2 epoch 1 at n1",
   ]
   with_tool(() => {
-    expect events_of(no_faults, actions).last() == "n3 is in epoch 0 with baseline v1 (a1)"
+    expect lines_of(no_faults, actions).last() == "n3 is in epoch 0 with baseline v1 (a1)"
   })
 }
 
@@ -117,7 +139,7 @@ test "the run ends with what became of each candidate" with scenarios {
     "stage early f0 epoch 3",
   ]
   with_tool(() => {
-    expect events_of(no_faults, actions).filter(event => event.starts_with("candidate")) == [
+    expect outcomes_of(no_faults, actions) == [
       "candidate late (a0) for epoch 1: promoted, as the withdrawal came too late",
       "candidate stale (b0) for epoch 1: passed over for late (a0)",
       "candidate bad (c0) for epoch 2: withdrawn",
@@ -129,10 +151,10 @@ test "the run ends with what became of each candidate" with scenarios {
 }
 
 test "a withdrawal is too late if an earlier staging of the build was promoted" with scenarios {
-  matches = ["c1", "c2", "c3"].map(canary => "report {canary} b2 epoch 1").join("\n")
+  matches = matches_by([1, 2, 3], "b2")
   actions = ["stage v2 b2 epoch 1", matches, "wait 20", "stage v2 b2 epoch 1", "withdraw v2"]
   with_tool(() => {
-    expect events_of(no_faults, actions).filter(event => event.starts_with("candidate")) == [
+    expect outcomes_of(no_faults, actions) == [
       "candidate v2 (b2) for epoch 1: promoted",
       "candidate v2 (b2) for epoch 1: promoted, as the withdrawal came too late",
     ]
@@ -250,7 +272,7 @@ test "the last word on a withdrawn build says whether it's the baseline" (seed: 
     with scenarios {
   set_time_limit(120s)
   with_tool(() => {
-    events = events_of("--seed {seed}", muddled_actions(random.new(seed)))
+    events = lines_of("--seed {seed}", muddled_actions(random.new(seed)))
     for build in ["v2 (2)", "v3 (3)"] {
       last_instruction =
         events.last_where(event => event.starts_with("the operator") and event.contains(build))
@@ -270,15 +292,6 @@ test "a seed alone replays a made-up rollout" with scenarios {
     expect first.exit_code == 0 and first.stdout.contains("promoted")
     expect run_command("--seed 7 --log") == first
     expect run_command("--seed 8").stdout.lines()[1..] != first.stdout.lines()[1..]
-  })
-}
-
-// Runs a script with no faults, and compares all that it prints after the line of options.
-fn expect_run(sizes: Str, input: Str, events: Str) {
-  options = "--seed 1 {sizes} --loss 0 --max-delay 1 --crash 0"
-  with_tool(() => {
-    expect run_command("- {options}", input: input)
-      == CommandResult { stdout: "to replay: {options}\n{events}\n" }
   })
 }
 
@@ -564,8 +577,7 @@ test "a revocation takes the place of every other outcome" with scenarios {
     "revoke b2",
   ]
   with_tool(() => {
-    events = events_of("--nodes 1 --canaries 1 {no_faults}", actions)
-    expect events.filter(event => event.starts_with("candidate")) == [
+    expect outcomes_of("--nodes 1 --canaries 1 {no_faults}", actions) == [
       "candidate v2 (b2) for epoch 1: promoted, and revoked",
       "candidate v2 (b2) for epoch 1: revoked",
       "candidate stale (b2) for epoch 1: revoked",
@@ -587,9 +599,9 @@ test "a node that's down shows the bans that it last knew" with scenarios {
     "show",
   ]
   with_tool(() => {
-    events = events_of("--nodes 1 --canaries 1 {no_faults}", actions)
+    lines = lines_of("--nodes 1 --canaries 1 {no_faults}", actions)
     state = "in epoch 1 with baseline v2 (b2); retired through epoch 0; revoked"
-    expect events.has("n1 is down, {state} a1") and events.last() == "n1 is {state} 0 a1"
+    expect lines.has("n1 is down, {state} a1") and lines.last() == "n1 is {state} 0 a1"
   })
 }
 
@@ -647,7 +659,7 @@ test "bans are only the operator's, are never undone, and end up at every node" 
     with scenarios {
   set_time_limit(120s)
   with_tool(() => {
-    events = events_of("--seed {seed} --loss 40 --crash 2", banning_actions(random.new(seed)))
+    events = lines_of("--seed {seed} --loss 40 --crash 2", banning_actions(random.new(seed)))
     var revoked = Set<Text>(), highest_retirement = -1, reached = Map<Text, Int>()
     var condemned = Set<(Text, Text)>(), retired_through = Map<Text, Int>()
     for event in events {
@@ -913,7 +925,7 @@ test "a quorum of just half of the canaries is a mistake in the script" with sce
 
 test "a staging shows its quorum even if it's the same as --quorum" with scenarios {
   with_tool(() => {
-    expect events_of(no_faults, ["stage v2 b2 epoch 1 quorum 03"])[0]
+    expect lines_of(no_faults, ["stage v2 b2 epoch 1 quorum 03"])[0]
       == "the operator stages v2 (b2) for epoch 1 with quorum 3"
   })
 }
@@ -954,7 +966,7 @@ test "each candidate is promoted by its own quorum, or says how far short of it 
   options = "--seed {seed} --canaries 7 --quorum {usual_quorum} --loss 40 --crash 2"
   with_tool(() => {
     var quorums = Map<Text, Int>(), matches = Map<(Text, Int), Set<Text>>()
-    for event in events_of(options, mixed_quorum_actions(random.new(seed))) {
+    for event in lines_of(options, mixed_quorum_actions(random.new(seed))) {
       match event.words().list() {
         [_, _, "stages", name, _, _, _, _, "with", "quorum", quorum, ..] =>
           quorums[name] = number_in(quorum)
@@ -984,9 +996,9 @@ test "a candidate that's called off is dropped just when its own quorum is out o
   actions.extend(["stage v2 b2 epoch 1 quorum {quorum}", order])
   for id in 0..5 { actions.extend(["restart n{id + 1}", "wait 20"]) }
   with_tool(() => {
-    events = events_of("--nodes 5 --quorum 4 {no_faults}", actions)
-    drop = events.find_where(event => event.contains("dropped v2")) else panic("it's dropped")
-    refusals = events[..drop].count(event => event.contains("restarted"))
+    lines = lines_of("--nodes 5 --quorum 4 {no_faults}", actions)
+    drop = lines.find_where(line => line.contains("dropped v2")) else panic("it's dropped")
+    refusals = lines[..drop].count(line => line.contains("restarted"))
     expect 5 - refusals == quorum - 1
   })
 }
@@ -1092,7 +1104,7 @@ test "a restarted node takes its instructions first, and then its reports in ord
 test "a revocation that waited for a node beats a report that waited longer" with scenarios {
   actions = ["crash n1", "report k a1 epoch 0 at n1", "revoke a1", "wait 100", "restart n1"]
   with_tool(() => {
-    expect events_of(no_faults, actions).has("n1 judged k (a1) in epoch 0: revoked")
+    expect lines_of(no_faults, actions).has("n1 judged k (a1) in epoch 0: revoked")
   })
 }
 
@@ -1107,7 +1119,7 @@ test "the votes that a node cast before it crashed outlast a withdrawal that wai
     "withdraw v2",
   ]
   with_tool(() => {
-    expect events_of(no_faults, actions)
+    expect lines_of(no_faults, actions)
       .has("candidate v2 (b2) for epoch 1: promoted, as the withdrawal came too late")
   })
 }
@@ -1115,7 +1127,7 @@ test "the votes that a node cast before it crashed outlast a withdrawal that wai
 test "a restarted node drops candidates in the order that they were called off" with scenarios {
   actions = ["crash n1", "stage v2 b2 epoch 1", "stage v3 c3 epoch 2", "withdraw v3", "withdraw v2"]
   with_tool(() => {
-    expect events_of("--nodes 1 {no_faults}", actions).filter(event => event.contains("dropped"))
+    expect lines_of("--nodes 1 {no_faults}", actions).filter(line => line.contains("dropped"))
       == ["n1 dropped v3 (c3) for epoch 2", "n1 dropped v2 (b2) for epoch 1"]
   })
 }
@@ -1130,7 +1142,7 @@ test "a staging that waited gets its votes, whatever waited behind it" with scen
     each("show", "retire epoch 0", "revoke ff", "stage v3 c3 epoch 2"),
   ]
   with_tool(() => {
-    expect events_of("--nodes 1 --canaries 1 {no_faults}", actions)
+    expect lines_of("--nodes 1 --canaries 1 {no_faults}", actions)
       .has("n1 judged k (b2) in epoch 1: pass")
   })
 }
@@ -1171,7 +1183,7 @@ test "no node passes or votes for anything against an instruction that waited fo
   set_time_limit(120s)
   with_tool(() => {
     var revoked = Set<(Text, Text)>()
-    for event in events_of("--seed {seed} --crash 3", outage_actions(random.new(seed))) {
+    for event in lines_of("--seed {seed} --crash 3", outage_actions(random.new(seed))) {
       match event.words().list() {
         [_, _, "revokes", digest, "at", node] => revoked.add((node, "({digest})"))
         [_, _, "revokes", digest] => for id in 1..=3 { revoked.add(("n{id}", "({digest})")) }
@@ -1284,7 +1296,7 @@ test "a staging that lost says which other build won, or else which staging and 
   options = "--seed {seed} --canaries 7 --quorum {usual_quorum}"
   with_tool(() => {
     var builds = List<Text>(), quorums = List<Int>(), outcomes = List<Text>()
-    for event in events_of(options, restaging_actions(random.new(seed))) {
+    for event in lines_of(options, restaging_actions(random.new(seed))) {
       words = event.words().list()
       if words is [_, _, "stages", name, digest, ..] {
         builds.push("{name} {digest}")
@@ -1372,7 +1384,7 @@ test "each report is judged once, in its turn, as soon as a node that may judge 
 
   with_tool(() => {
     var waiting = List<AskedReport>(), running = Set.of<Text>(["n1", "n2", "n3"])
-    for event in events_of("--seed {seed} --crash 3", actions) {
+    for event in lines_of("--seed {seed} --crash 3", actions) {
       words = event.words().list()
       if words is [node, "judged", device, ..] {
         turn = waiting.find_where(report => (report.node else node) == node)
