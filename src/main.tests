@@ -1,5 +1,6 @@
 // These tests run the real main on a simulated machine.
 import server/scenarios { CommandResult, main_host, run_command, write_file }
+import ./end_to_end/events { Build, Event, Judgment, final_states, read_event }
 
 const example: [u8] = embed "../examples/rollout.txt"
 const first_example: [u8] = embed "../examples/first.txt"
@@ -14,6 +15,11 @@ fn lines_of(options: Str, actions: [Str]) -> List<Text> {
   result = run_command("- {options}", input: "baseline v1 a1\n{actions.join("\n")}")
   expect result.exit_code == 0 and result.stderr == ""
   lines_in(result.stdout)
+}
+
+// The same, with each line taken apart.
+fn events_of(options: Str, actions: [Str]) -> List<Event> {
+  lines_of(options, actions).map(line => read_event(line))
 }
 
 // What a run printed after its line of options, without the ticks.
@@ -221,28 +227,28 @@ test "a made-up rollout keeps the rules, whatever the fleet and its faults" (
       run_command("--seed {seed} {sizes} --loss {loss} --max-delay {max_delay} --crash {crash}")
     expect result.exit_code == 0 and result.stderr == ""
 
-    var matches = Set<(Text, Text, Text)>(), digests = Map<Text, Text>()
-    var final_states = List<Text>(), verdict_count = 0
-    for line in result.stdout.lines() {
-      match line.words().list() {
-        [_, _, "judged", device, digest, "in", "epoch", epoch, _] => {
-          verdict_count += 1
-          if device.starts_with("c") { matches.add((epoch.trim_suffix(":"), digest, device)) }
+    events = lines_in(result.stdout).map(line => read_event(line))
+    var matches = Set<(Int, Text, Text)>(), digests = Map<Int, Text>()
+    for event in events {
+      match event {
+        :judged(report) => if report.device.starts_with("c") {
+          matches.add((report.epoch, report.digest, report.device))
         }
-        [_, _, "promoted", _, digest, "for", "epoch", epoch] => {
-          expect digests.get_or_insert(epoch, digest) == digest
-          expect matches.count(seen => seen.0 == epoch and seen.1 == digest) >= quorum
-        }
-        [_, _, "is", "in", "epoch", epoch, "with", "baseline", _, digest] => {
-          final_states.push("{epoch} {digest}")
+        :promoted(_, build, epoch) => {
+          expect digests.get_or_insert(epoch, build.digest) == build.digest
+          expect matches.count(seen => seen.0 == epoch and seen.1 == build.digest) >= quorum
         }
         else => {}
       }
     }
 
-    expect final_states.size == nodes and final_states.all(state => state == final_states[0])
+    states = final_states(events)
+    expect states.size == nodes and states.all(state => state.is_up)
+    expect states.all(
+      state => (state.epoch, state.baseline) == (states[0].epoch, states[0].baseline)
+    )
     script = rollout.make_script(random.stream(seed, 2), nodes, canaries)
-    expect verdict_count == script.count("report")
+    expect events.count(event => event is :judged(_)) == script.count("report")
   })
 }
 
@@ -272,16 +278,18 @@ test "the last word on a withdrawn build says whether it's the baseline" (seed: 
     with scenarios {
   set_time_limit(120s)
   with_tool(() => {
-    events = lines_of("--seed {seed}", muddled_actions(random.new(seed)))
-    for build in ["v2 (2)", "v3 (3)"] {
-      last_instruction =
-        events.last_where(event => event.starts_with("the operator") and event.contains(build))
-      if last_instruction is not some(line) or not line.contains("withdraws") { continue }
+    events = events_of("--seed {seed}", muddled_actions(random.new(seed)))
+    n1 = final_states(events)[0]
+    for build in [Build { name: "v2", digest: "2" }, Build { name: "v3", digest: "3" }] {
+      last_instruction = events.last_where(
+        event => event is :staging(named, _, _) | :withdrawal(named) and named == build
+      )
+      if last_instruction != :withdrawal(build) { continue }
 
-      is_baseline = events.has("n1 is in epoch 1 with baseline {build}")
-      fate = if is_baseline { "promoted, as the withdrawal came too late" } else { "withdrawn" }
-      expect events.last_where(event => event.starts_with("candidate {build}"))
-        == "candidate {build} for epoch 1: {fate}"
+      is_baseline = n1.epoch == 1 and n1.baseline == build
+      wording = if is_baseline { "promoted, as the withdrawal came too late" } else { "withdrawn" }
+      expect events.last_where(event => event is :outcome(named, _, _) and named == build)
+        == :outcome(build, 1, wording)
     }
   })
 }
@@ -652,25 +660,20 @@ fn banning_actions(take rng: random.Rng) -> List<Text> {
   actions
 }
 
-fn number_in(word: Str) -> Int { word.trim_suffix(":").to_int() else panic("it's a number") }
-
 // Reads the transcript as a user would, without trusting the program's own audit.
 test "bans are only the operator's, are never undone, and end up at every node" (seed: u64)
     with scenarios {
   set_time_limit(120s)
   with_tool(() => {
-    events = lines_of("--seed {seed} --loss 40 --crash 2", banning_actions(random.new(seed)))
+    events = events_of("--seed {seed} --loss 40 --crash 2", banning_actions(random.new(seed)))
     var revoked = Set<Text>(), highest_retirement = -1, reached = Map<Text, Int>()
     var condemned = Set<(Text, Text)>(), retired_through = Map<Text, Int>()
     for event in events {
-      match event.words().list() {
-        ["the", "operator", "revokes", digest, ..] => revoked.add(digest)
-        ["the", "operator", "retires", "epoch", epoch, ..] =>
-          highest_retirement = max(highest_retirement, number_in(epoch))
-        [node, "promoted", _, _, "for", "epoch", epoch] => reached[node] = number_in(epoch)
-        [node, "judged", _, measured, "in", "epoch", tag, verdict] => {
-          digest = measured.trim_prefix("(").trim_suffix(")")
-          epoch = number_in(tag)
+      match event {
+        :revocation(digest, _) => revoked.add(digest)
+        :retirement(epoch) => highest_retirement = max(highest_retirement, epoch)
+        :promoted(node, _, epoch) => reached[node] = epoch
+        :judged(Judgment { node, digest, epoch, verdict, .. }) => {
           edit retired = retired_through.get_or_insert(node, -1)
           if verdict == "pass" { expect epoch > retired and not condemned.has((node, digest)) }
           if verdict == "revoked" {
@@ -688,10 +691,10 @@ test "bans are only the operator's, are never undone, and end up at every node" 
     }
 
     last_retired = min(highest_retirement, (reached.get("n1") else 0) - 1)
-    var bans = ")"
+    var bans = ""
     if last_retired >= 0 { bans.add("; retired through epoch {last_retired}") }
     if not revoked.is_empty() { bans.add("; revoked {revoked.keys().sorted().join(" ")}") }
-    expect events.last_items(3).all(event => event.ends_with(bans))
+    expect final_states(events).map(state => state.bans) == [bans, bans, bans]
   })
 }
 
@@ -966,19 +969,17 @@ test "each candidate is promoted by its own quorum, or says how far short of it 
   options = "--seed {seed} --canaries 7 --quorum {usual_quorum} --loss 40 --crash 2"
   with_tool(() => {
     var quorums = Map<Text, Int>(), matches = Map<(Text, Int), Set<Text>>()
-    for event in lines_of(options, mixed_quorum_actions(random.new(seed))) {
-      match event.words().list() {
-        [_, _, "stages", name, _, _, _, _, "with", "quorum", quorum, ..] =>
-          quorums[name] = number_in(quorum)
-        [_, _, "stages", name, ..] => quorums[name] = usual_quorum
-        [_, "judged", canary, digest, "in", "epoch", epoch, _] =>
-          matches.get_or_insert((digest, number_in(epoch)), Set()).add(canary)
-        [_, "promoted", name, digest, "for", "epoch", epoch] =>
-          expect matches[(digest, number_in(epoch))].size >= quorums[name]
-        ["candidate", name, digest, _, _, epoch, "waiting,", ..] => {
-          votes = matches.get_or_insert((digest, number_in(epoch)), Set()).size
-          expect votes < quorums[name]
-          expect event.ends_with("with {votes} of the {quorums[name]} votes that it needs")
+    for event in events_of(options, mixed_quorum_actions(random.new(seed))) {
+      match event {
+        :staging(build, _, quorum) => quorums[build.name] = quorum else usual_quorum
+        :judged(report) =>
+          matches.get_or_insert((report.digest, report.epoch), Set()).add(report.device)
+        :promoted(_, build, epoch) =>
+          expect matches[(build.digest, epoch)].size >= quorums[build.name]
+        :outcome(build, epoch, wording) if wording.starts_with("waiting,") => {
+          votes = matches.get_or_insert((build.digest, epoch), Set()).size
+          expect votes < quorums[build.name]
+          expect wording == "waiting, with {votes} of the {quorums[build.name]} votes that it needs"
         }
         else => {}
       }
@@ -1183,11 +1184,12 @@ test "no node passes or votes for anything against an instruction that waited fo
   set_time_limit(120s)
   with_tool(() => {
     var revoked = Set<(Text, Text)>()
-    for event in lines_of("--seed {seed} --crash 3", outage_actions(random.new(seed))) {
-      match event.words().list() {
-        [_, _, "revokes", digest, "at", node] => revoked.add((node, "({digest})"))
-        [_, _, "revokes", digest] => for id in 1..=3 { revoked.add(("n{id}", "({digest})")) }
-        [node, "judged", _, digest, _, _, _, "pass"] => expect not revoked.has((node, digest))
+    for event in events_of("--seed {seed} --crash 3", outage_actions(random.new(seed))) {
+      match event {
+        :revocation(digest, some(node)) => revoked.add((node, digest))
+        :revocation(digest, none) => for id in 1..=3 { revoked.add(("n{id}", digest)) }
+        :judged(report) if report.verdict == "pass" =>
+          expect not revoked.has((report.node, report.digest))
         else => {}
       }
     }
@@ -1295,21 +1297,22 @@ test "a staging that lost says which other build won, or else which staging and 
   set_time_limit(120s)
   options = "--seed {seed} --canaries 7 --quorum {usual_quorum}"
   with_tool(() => {
-    var builds = List<Text>(), quorums = List<Int>(), outcomes = List<Text>()
-    for event in lines_of(options, restaging_actions(random.new(seed))) {
-      words = event.words().list()
-      if words is [_, _, "stages", name, digest, ..] {
-        builds.push("{name} {digest}")
-        quorums.push(if event.contains("quorum") { number_in(words[10]) } else { usual_quorum })
+    var builds = List<Build>(), quorums = List<Int>(), outcomes = List<Text>()
+    for event in events_of(options, restaging_actions(random.new(seed))) {
+      match event {
+        :staging(build, _, quorum) => {
+          builds.push(build)
+          quorums.push(quorum else usual_quorum)
+        }
+        :outcome(_, _, wording) => outcomes.push(wording)
+        else => {}
       }
-
-      if words[0] == "candidate" { outcomes.push(words[6..].join(" ")) }
     }
 
     winner = outcomes.find("promoted") else return
     for at, outcome in outcomes {
       if builds[at] != builds[winner] {
-        expect outcome == "passed over for {builds[winner]}"
+        expect outcome == "passed over for {builds[winner].name} ({builds[winner].digest})"
       } else if at != winner {
         which = if at < winner { "a later" } else { "an earlier" }
         expect outcome == "promoted by {which} staging, with quorum {quorums[winner]}"
@@ -1373,10 +1376,9 @@ test "each report is judged once, in its turn, as soon as a node that may judge 
   set_time_limit(120s)
   var actions = List<Text>(), to_come = Deque<AskedReport>()
   for action in outage_actions(random.new(seed)) {
-    words = action.words().list()
-    if words is ["report", device, ..] {
+    if action.words().list() is ["report", device, ..] {
       actions.push("show")
-      to_come.push_back(AskedReport { device, node: words.get(6) })
+      to_come.push_back(AskedReport { device, node: action.cut_text(" at ").1 })
     }
 
     actions.push(action)
@@ -1384,22 +1386,23 @@ test "each report is judged once, in its turn, as soon as a node that may judge 
 
   with_tool(() => {
     var waiting = List<AskedReport>(), running = Set.of<Text>(["n1", "n2", "n3"])
-    for event in lines_of("--seed {seed} --crash 3", actions) {
-      words = event.words().list()
-      if words is [node, "judged", device, ..] {
+    for event in events_of("--seed {seed} --crash 3", actions) {
+      if event is :judged(Judgment { node, device, .. }) {
         turn = waiting.find_where(report => (report.node else node) == node)
-          else panic("{event}, which wasn't waiting")
+          else panic("{node} judged {device}, which wasn't waiting")
         expect running.has(node) and waiting.remove(turn).device == device
-      } else if words[1] is not "promoted" | "dropped" {
+      } else if event is not :promoted(_, _, _) | :dropped {
         for report in waiting {
           expect if report.node is some(node) { not running.has(node) } else { running.is_empty() }
         }
       }
 
-      match words {
-        [node, "crashed"] => _ = running.swap_remove(node)
-        [node, "restarted", ..] => running.add(node)
-        ["n3", "is", ..] => if to_come.pop_front() is some(report) { waiting.push(report) }
+      match event {
+        :crashed(node) => _ = running.swap_remove(node)
+        :restarted(node) => running.add(node)
+        :state(state) if state.node == "n3" => if to_come.pop_front() is some(report) {
+          waiting.push(report)
+        }
         else => {}
       }
     }
