@@ -1,5 +1,6 @@
 // These tests run the real main on a simulated machine.
 import server/scenarios { CommandResult, main_host, run_command, write_file }
+import ./end_to_end/drawn { QuorumOfSeven }
 import ./end_to_end/events { Build, Event, Judgment, final_states, read_event }
 
 const example: [u8] = embed "../examples/rollout.txt"
@@ -252,33 +253,11 @@ test "a made-up rollout keeps the rules, whatever the fleet and its faults" (
   })
 }
 
-// An operator stages and withdraws two builds for epoch 1 again and again, while canaries report.
-fn muddled_actions(take rng: random.Rng) -> List<Text> {
-  var actions = List<Text>(), staged = Set<Int>()
-  for _ in 0..rng.below(30) {
-    build = rng.between(2, 3)
-    at = if rng.chance(0.5) { "at n{rng.between(1, 3)}" } else { "" }
-    match rng.below(8) {
-      0..=1 => {
-        staged.add(build)
-        actions.push("stage v{build} {build} epoch 1 {at}")
-      }
-      2 => if staged.has(build) { actions.push("withdraw v{build} {at}") }
-      3..=5 => for canary in 1..=5 {
-        if rng.chance(0.7) { actions.push("report c{canary} {build} epoch 1 {at}") }
-      }
-      else => actions.push("wait {rng.below(20)}")
-    }
-  }
-
-  actions
-}
-
 test "the last word on a withdrawn build says whether it's the baseline" (seed: u64)
     with scenarios {
   set_time_limit(120s)
   with_tool(() => {
-    events = events_of("--seed {seed}", muddled_actions(random.new(seed)))
+    events = events_of("--seed {seed}", drawn.muddled_actions(seed))
     n1 = final_states(events)[0]
     for build in [Build { name: "v2", digest: "2" }, Build { name: "v3", digest: "3" }] {
       last_instruction = events.last_where(
@@ -634,38 +613,12 @@ test "a revoked candidate is dropped at the very ticks that a withdrawn one is" 
   })
 }
 
-// An operator rolls out three builds while it bans some, and a device keeps asking every node.
-fn banning_actions(take rng: random.Rng) -> List<Text> {
-  var actions = List<Text>()
-  for epoch in 1..=3 {
-    for _ in 0..rng.below(12) {
-      digest = "a{rng.between(1, 4)}"
-      at = if rng.chance(0.7) { "at n{rng.between(1, 3)}" } else { "" }
-      match rng.below(12) {
-        0 => actions.push("revoke {digest} {at}")
-        1 => actions.push("retire epoch {rng.below(4)} {at}")
-        2..=5 => {
-          actions.push("stage v2 {digest} epoch {epoch} {at}")
-          for canary in 1..=5 { actions.push("report c{canary} {digest} epoch {epoch}") }
-        }
-        else => actions.push("wait {rng.below(30)}")
-      }
-
-      for node in 1..=3 {
-        for tag in 0..=epoch { actions.push("report d1 {digest} epoch {tag} at n{node}") }
-      }
-    }
-  }
-
-  actions
-}
-
 // Reads the transcript as a user would, without trusting the program's own audit.
 test "bans are only the operator's, are never undone, and end up at every node" (seed: u64)
     with scenarios {
   set_time_limit(120s)
   with_tool(() => {
-    events = events_of("--seed {seed} --loss 40 --crash 2", banning_actions(random.new(seed)))
+    events = events_of("--seed {seed} --loss 40 --crash 2", drawn.banning_actions(seed))
     var revoked = Set<Text>(), highest_retirement = -1, reached = Map<Text, Int>()
     var condemned = Set<(Text, Text)>(), retired_through = Map<Text, Int>()
     for event in events {
@@ -933,33 +886,6 @@ test "a staging shows its quorum even if it's the same as --quorum" with scenari
   })
 }
 
-// An operator stages two builds again and again for seven canaries, mostly with a quorum of their
-// own. Each staging has its own name, so that a transcript tells them apart.
-fn mixed_quorum_actions(take rng: random.Rng) -> List<Text> {
-  var actions = List<Text>(), names = List<Text>()
-  for step in 0..rng.below(40) {
-    build = "a{rng.between(2, 3)} epoch {rng.between(1, 2)}"
-    at = if rng.chance(0.7) { "at n{rng.between(1, 3)}" } else { "" }
-    match rng.below(30) {
-      0..=7 => {
-        quorum = if rng.chance(0.7) { "quorum {rng.between(4, 7)}" } else { "" }
-        names.push("s{step}")
-        actions.push("stage s{step} {build} {quorum} {at}")
-      }
-      8..=9 => if rng.choice(names) is some(name) { actions.push("withdraw {name} {at}") }
-      10 => actions.push("revoke a3 {at}")
-      11..=22 => for canary in 1..=7 {
-        if rng.chance(0.4) { actions.push("report c{canary} {build}") }
-      }
-      else => actions.push("wait {rng.below(30)}")
-    }
-  }
-
-  actions
-}
-
-type QuorumOfSeven = Int where 4 <= it <= 7
-
 // Reads the transcript as a user would, without trusting the program's own audit.
 test "each candidate is promoted by its own quorum, or says how far short of it it is" (
   seed: u64,
@@ -969,7 +895,7 @@ test "each candidate is promoted by its own quorum, or says how far short of it 
   options = "--seed {seed} --canaries 7 --quorum {usual_quorum} --loss 40 --crash 2"
   with_tool(() => {
     var quorums = Map<Text, Int>(), matches = Map<(Text, Int), Set<Text>>()
-    for event in events_of(options, mixed_quorum_actions(random.new(seed))) {
+    for event in events_of(options, drawn.mixed_quorum_actions(seed)) {
       match event {
         :staging(build, _, quorum) => quorums[build.name] = quorum else usual_quorum
         :judged(report) =>
@@ -1148,43 +1074,13 @@ test "a staging that waited gets its votes, whatever waited behind it" with scen
   })
 }
 
-// Three nodes are down much of the time, while instructions and reports of every kind come in. Each
-// ordinary device reports only once.
-fn outage_actions(take rng: random.Rng) -> List<Text> {
-  var actions = List<Text>(), names = List<Text>()
-  for step in 0..rng.below(60) {
-    digest = "a{rng.between(1, 3)}"
-    node = "n{rng.between(1, 3)}"
-    at = if rng.chance(0.5) { "at {node}" } else { "" }
-    epoch = rng.between(1, 2)
-    match rng.below(24) {
-      0..=5 => actions.push("crash {node}")
-      6..=7 => actions.push("restart {node}")
-      8..=10 => {
-        names.push("s{step}")
-        actions.push("stage s{step} {digest} epoch {epoch} {at}")
-      }
-      11 => if rng.choice(names) is some(name) { actions.push("withdraw {name} {at}") }
-      12 => actions.push("revoke {digest} {at}")
-      13 => actions.push("retire epoch {epoch - 1} {at}")
-      14..=16 => for canary in 1..=5 {
-        if rng.chance(0.8) { actions.push("report c{canary} {digest} epoch {epoch} {at}") }
-      }
-      17..=21 => actions.push("report d{step} {digest} epoch {epoch - 1} {at}")
-      else => actions.push("wait {rng.below(30)}")
-    }
-  }
-
-  actions
-}
-
 // The audit checks each vote and verdict. This also reads the transcript as a user would.
 test "no node passes or votes for anything against an instruction that waited for it" (seed: u64)
     with scenarios {
   set_time_limit(120s)
   with_tool(() => {
     var revoked = Set<(Text, Text)>()
-    for event in events_of("--seed {seed} --crash 3", outage_actions(random.new(seed))) {
+    for event in events_of("--seed {seed} --crash 3", drawn.outage_actions(seed)) {
       match event {
         :revocation(digest, some(node)) => revoked.add((node, digest))
         :revocation(digest, none) => for id in 1..=3 { revoked.add(("n{id}", digest)) }
@@ -1272,24 +1168,6 @@ test "only a build of the same name and digest is promoted by an earlier staging
   expect_run("--nodes 1 --canaries 5 --quorum 3", input, events)
 }
 
-// An operator stages a few builds for epoch 1 again and again, for seven canaries.
-fn restaging_actions(take rng: random.Rng) -> List<Text> {
-  var actions = List<Text>()
-  for _ in 0..rng.below(20) {
-    digest = "a{rng.between(2, 3)}"
-    quorum = if rng.chance(0.6) { "quorum {rng.between(4, 7)}" } else { "" }
-    match rng.below(4) {
-      0..=1 => actions.push("stage v{rng.between(2, 3)} {digest} epoch 1 {quorum}")
-      2 => for canary in 1..=7 {
-        if rng.chance(0.7) { actions.push("report c{canary} {digest} epoch 1") }
-      }
-      else => actions.push("wait {rng.below(30)}")
-    }
-  }
-
-  actions
-}
-
 test "a staging that lost says which other build won, or else which staging and by what quorum" (
   seed: u64,
   usual_quorum: QuorumOfSeven,
@@ -1298,7 +1176,7 @@ test "a staging that lost says which other build won, or else which staging and 
   options = "--seed {seed} --canaries 7 --quorum {usual_quorum}"
   with_tool(() => {
     var builds = List<Build>(), quorums = List<Int>(), outcomes = List<Text>()
-    for event in events_of(options, restaging_actions(random.new(seed))) {
+    for event in events_of(options, drawn.restaging_actions(seed)) {
       match event {
         :staging(build, _, quorum) => {
           builds.push(build)
@@ -1375,7 +1253,7 @@ test "each report is judged once, in its turn, as soon as a node that may judge 
 ) with scenarios {
   set_time_limit(120s)
   var actions = List<Text>(), to_come = Deque<AskedReport>()
-  for action in outage_actions(random.new(seed)) {
+  for action in drawn.outage_actions(seed) {
     if action.words().list() is ["report", device, ..] {
       actions.push("show")
       to_come.push_back(AskedReport { device, node: action.cut_text(" at ").1 })
