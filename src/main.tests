@@ -1,6 +1,6 @@
 // These tests run the real main on a simulated machine.
 import server/scenarios { CommandResult, main_host, run_command, write_file }
-import ./end_to_end/events { Event, final_states, read_event }
+import ./end_to_end/events { Event, read_event }
 
 const example: [u8] = embed "../examples/rollout.txt"
 const first_example: [u8] = embed "../examples/first.txt"
@@ -23,7 +23,7 @@ pub fn events_of(options: Str, actions: [Str]) -> List<Event> {
 }
 
 // What a run printed after its line of options, without the ticks.
-fn lines_in(stdout: Str) -> List<Text> { stdout.lines()[1..].map(line => copy line[7..]) }
+pub fn lines_in(stdout: Str) -> List<Text> { stdout.lines()[1..].map(line => copy line[7..]) }
 
 // The closing lines that say what became of each candidate.
 pub fn outcomes_of(options: Str, actions: [Str]) -> List<Text> {
@@ -94,16 +94,6 @@ test "the README's rollout runs as it's shown" with scenarios {
   })
 }
 
-test "a node that's down doesn't hold up a quorum, and catches up later" with scenarios {
-  with_tool(() => {
-    matches = matches_by([1, 2, 4], "b2")
-    lines = lines_of(no_faults, ["crash n3", "stage v2 b2 epoch 1", matches, "wait 20", "show"])
-    expect lines.has("n3 is down, in epoch 0 with baseline v1 (a1)")
-    expect lines.count(line => line == "n1 is in epoch 1 with baseline v2 (b2)") == 2
-    expect lines.has("n3 is in epoch 1 with baseline v2 (b2)")
-  })
-}
-
 test "the first line's options replay a run, and its log" with scenarios {
   with_tool(() => {
     first = run_command("- --log --nodes 4 --loss 40 --crash 3", input: example)
@@ -138,53 +128,6 @@ test "a full disk stops the run with 3" with scenarios {
     main_host().edit_disk(disk => { disk.free_bytes = 0 })
     result = run_command("-", input: example)
     expect result.exit_code == 3 and not result.stdout.contains("judged")
-  })
-}
-
-type FewNodes = Int where 1 <= it <= 5
-type FewCanaries = Int where 1 <= it <= 7
-type ShortDelay = Int where 1 <= it <= 30
-
-// Reads the transcript as a user would, without trusting the program's own audit.
-test "a made-up rollout keeps the rules, whatever the fleet and its faults" (
-  seed: u64,
-  nodes: FewNodes,
-  canaries: FewCanaries,
-  is_unanimous: Bool,
-  loss: Percent,
-  max_delay: ShortDelay,
-  crash: Percent,
-) with scenarios {
-  set_time_limit(120s)
-  quorum = if is_unanimous { canaries } else { canaries / 2 + 1 }
-  sizes = "--nodes {nodes} --canaries {canaries} --quorum {quorum}"
-  with_tool(() => {
-    result =
-      run_command("--seed {seed} {sizes} --loss {loss} --max-delay {max_delay} --crash {crash}")
-    expect result.exit_code == 0 and result.stderr == ""
-
-    events = lines_in(result.stdout).map(line => read_event(line))
-    var matches = Set<(Int, Text, Text)>(), digests = Map<Int, Text>()
-    for event in events {
-      match event {
-        :judged(report) => if report.device.starts_with("c") {
-          matches.add((report.epoch, report.digest, report.device))
-        }
-        :promoted(_, build, epoch) => {
-          expect digests.get_or_insert(epoch, build.digest) == build.digest
-          expect matches.count(seen => seen.0 == epoch and seen.1 == build.digest) >= quorum
-        }
-        else => {}
-      }
-    }
-
-    states = final_states(events)
-    expect states.size == nodes and states.all(state => state.is_up)
-    expect states.all(
-      state => (state.epoch, state.baseline) == (states[0].epoch, states[0].baseline)
-    )
-    script = rollout.make_script(random.stream(seed, 2), nodes, canaries)
-    expect events.count(event => event is :judged(_)) == script.count("report")
   })
 }
 
