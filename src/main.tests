@@ -1,8 +1,9 @@
-// These tests run the real main on a simulated machine.
+// These tests run the real main on a simulated machine. Those here are about the command as a
+// whole. Each other subject has a file in end_to_end/, which uses the helpers below.
 import server/scenarios { CommandResult, main_host, run_command, write_file }
 import ./end_to_end/events { Event, read_event }
 
-const example: [u8] = embed "../examples/rollout.txt"
+pub const example: [u8] = embed "../examples/rollout.txt"
 const first_example: [u8] = embed "../examples/first.txt"
 const readme: [u8] = embed "../README.md"
 
@@ -103,34 +104,6 @@ test "the first line's options replay a run, and its log" with scenarios {
   })
 }
 
-test "a mistake in the options or the script exits with 2, before anything runs" with scenarios {
-  with_tool(() => {
-    stderr = "quorum: --quorum has to be more than half of the canaries, and at most all of them (see --help)\n"
-    for options in ["--quorum 2", "--quorum 6", "--canaries 6 --quorum 3"] {
-      expect run_command("- {options}", input: example) == CommandResult { exit_code: 2, stderr }
-    }
-
-    expect run_command("- --nodes 0", input: example).exit_code == 2
-    expect run_command("- --nodes 2", input: example) == CommandResult {
-      exit_code: 2,
-      stderr: "quorum: line 11: the fleet has no such node (see --nodes)\n",
-    }
-
-    expect run_command("-", input: concat([example, [0xff]]))
-      == CommandResult { exit_code: 2, stderr: "quorum: the script isn't UTF-8\n" }
-    expect run_command("missing")
-      == CommandResult { exit_code: 2, stderr: "quorum: \"missing\": no such file or folder\n" }
-  })
-}
-
-test "a full disk stops the run with 3" with scenarios {
-  with_tool(() => {
-    main_host().edit_disk(disk => { disk.free_bytes = 0 })
-    result = run_command("-", input: example)
-    expect result.exit_code == 3 and not result.stdout.contains("judged")
-  })
-}
-
 test "a seed alone replays a made-up rollout" with scenarios {
   with_tool(() => {
     first = run_command("--seed 7 --log")
@@ -140,54 +113,10 @@ test "a seed alone replays a made-up rollout" with scenarios {
   })
 }
 
-test "a malformed ban is a mistake in the script" with scenarios {
+test "a full disk stops the run with 3" with scenarios {
   with_tool(() => {
-    expect run_command("- --seed 1", input: "baseline v1 a1\nretire epoch 0\nretire 0\n")
-      == CommandResult {
-        exit_code: 2,
-        stderr: "quorum: line 3: expected `retire epoch N [at NODE]`\n",
-      }
-
-    input = "baseline v1 a1\nstage v2 b2 epoch 1\nrevoke b2\nrevoke v2\n"
-    expect run_command("- --seed 1", input: input)
-      == CommandResult { exit_code: 2, stderr: "quorum: line 4: a digest has only hex digits\n" }
-  })
-}
-
-const quorum_rule = "a quorum is a whole number, over half of the canaries and at most all of them"
-
-test "a quorum that's too large, or comes after the node, is a mistake in the script"
-    with scenarios {
-  with_tool(() => {
-    too_large = "baseline v1 a1a1\nstage v2 b2b2 epoch 1 quorum 5\nstage v3 c3c3 epoch 2 quorum 6\n"
-    expect run_command("- --nodes 1 --canaries 5 {no_faults}", input: too_large)
-      == CommandResult { exit_code: 2, stderr: "quorum: line 3: {quorum_rule}\n" }
-
-    misplaced = """
-      baseline v1 a1a1
-      stage v2 b2b2 epoch 1 quorum 4 at n1
-      wait 1
-      stage v3 c3c3 epoch 2 at n1 quorum 4
-      """
-    stderr = "quorum: line 4: expected `stage NAME DIGEST epoch N [quorum Q] [at NODE]`\n"
-    expect run_command("- --nodes 1 --canaries 5 {no_faults}", input: misplaced)
-      == CommandResult { exit_code: 2, stderr }
-  })
-}
-
-// Otherwise c1 and c3 would elect v2 at n1, while c2 and c4 elected v3 at n2.
-test "a quorum of just half of the canaries is a mistake in the script" with scenarios {
-  input = """
-    baseline v1 a1
-    stage v2 b2 epoch 1 quorum 2 at n1
-    stage v3 c3 epoch 1 quorum 2 at n2
-    report c1 b2 epoch 1 at n1
-    report c3 b2 epoch 1 at n1
-    report c2 c3 epoch 1 at n2
-    report c4 c3 epoch 1 at n2
-    """
-  with_tool(() => {
-    expect run_command("- --nodes 2 --canaries 4", input: input)
-      == CommandResult { exit_code: 2, stderr: "quorum: line 2: {quorum_rule}\n" }
+    main_host().edit_disk(disk => { disk.free_bytes = 0 })
+    result = run_command("-", input: example)
+    expect result.exit_code == 3 and not result.stdout.contains("judged")
   })
 }
