@@ -80,6 +80,34 @@ test "a whole run, with one node" with scenarios {
   })
 }
 
+test "a script file may have comments and upper-case digests, but C2 is no canary" with scenarios {
+  script = """
+    # The spring rollout.
+    baseline v1 A1
+
+    stage v2 B2 epoch 1  # Two of three will do.
+    report c1 b2 epoch 1
+    report C2 B2 epoch 1
+    report camera a1 epoch 0
+    """
+  stdout = """
+    to replay: --seed 1 --nodes 1 --canaries 3 --quorum 2 --loss 0 --max-delay 1 --crash 0
+        0  the operator stages v2 (b2) for epoch 1
+        0  n1 judged c1 (b2) in epoch 1: unknown-epoch
+        0  n1 judged C2 (b2) in epoch 1: unknown-epoch
+        0  n1 judged camera (a1) in epoch 0: pass
+        0  the script ends, and the faults stop
+        7  settled; the network lost 0 of 0 messages
+        7  candidate v2 (b2) for epoch 1: waiting, with 1 of the 2 votes that it needs
+        7  n1 is in epoch 0 with baseline v1 (a1)
+
+    """
+  with_tool(() => {
+    write_file("spring.txt", script)
+    expect run_command("spring.txt --nodes 1 --canaries 3 {no_faults}") == CommandResult { stdout }
+  })
+}
+
 // Whether the README has a block of code with just these lines.
 fn is_in_readme(block: Str) -> Bool {
   readme.contains("\n\n{block.lines().map(line => "    {line}\n").join("")}\n")

@@ -7,7 +7,12 @@ const quorum_rule = "a quorum is a whole number, over half of the canaries and a
 test "a mistake in the options or the script exits with 2, before anything runs" with scenarios {
   with_tool(() => {
     stderr = "quorum: --quorum has to be more than half of the canaries, and at most all of them (see --help)\n"
-    for options in ["--quorum 2", "--quorum 6", "--canaries 6 --quorum 3"] {
+    for options in [
+      "--quorum 2",
+      "--quorum 6",
+      "--canaries 4 --quorum 2",
+      "--canaries 6 --quorum 3",
+    ] {
       expect run_command("- {options}", input: example) == CommandResult { exit_code: 2, stderr }
     }
 
@@ -21,6 +26,15 @@ test "a mistake in the options or the script exits with 2, before anything runs"
       == CommandResult { exit_code: 2, stderr: "quorum: the script isn't UTF-8\n" }
     expect run_command("missing")
       == CommandResult { exit_code: 2, stderr: "quorum: \"missing\": no such file or folder\n" }
+  })
+}
+
+test "a canary that the fleet doesn't have is a mistake in the script" with scenarios {
+  input = "baseline v1 a1\nstage v2 b2 epoch 1\nreport c3 b2 epoch 1\nreport c4 b2 epoch 1\n"
+  stderr = "quorum: line 4: the fleet has no such canary (see --canaries)\n"
+  with_tool(() => {
+    expect run_command("- --seed 1 --canaries 3", input: input)
+      == CommandResult { exit_code: 2, stderr }
   })
 }
 

@@ -1,5 +1,5 @@
 // What becomes of the instructions and reports that wait for a node that's down.
-import server/scenarios { run_command }
+import server/scenarios { CommandResult, run_command }
 import ../main { events_of, expect_run, lines_of, no_faults, with_tool }
 import ./drawn
 import ./events { Judgment }
@@ -133,6 +133,44 @@ test "a restarted node drops candidates in the order that they were called off" 
   })
 }
 
+test "a restarted node drops what was called off, and then promotes, before it judges"
+    with scenarios {
+  input = """
+    baseline v1 a1
+    report c1 b2 epoch 1
+    crash n1
+    report kiosk b2 epoch 1
+    stage v2 b2 epoch 1
+    stage v3 c3 epoch 2
+    stage v4 d4 epoch 3
+    withdraw v4
+    revoke c3
+    wait 10
+    restart n1
+    """
+  events = """
+        0  n1 judged c1 (b2) in epoch 1: unknown-epoch
+        0  n1 crashed
+        0  the operator stages v2 (b2) for epoch 1
+        0  the operator stages v3 (c3) for epoch 2
+        0  the operator stages v4 (d4) for epoch 3
+        0  the operator withdraws v4 (d4) for epoch 3
+        0  the operator revokes c3
+       10  n1 restarted in epoch 0
+       10  n1 dropped v4 (d4) for epoch 3
+       10  n1 dropped v3 (c3) for epoch 2
+       10  n1 promoted v2 (b2) for epoch 1
+       10  n1 judged kiosk (b2) in epoch 1: pass
+       10  the script ends, and the faults stop
+       17  settled; the network lost 0 of 0 messages
+       17  candidate v2 (b2) for epoch 1: promoted
+       17  candidate v3 (c3) for epoch 2: revoked
+       17  candidate v4 (d4) for epoch 3: withdrawn
+       17  n1 is in epoch 1 with baseline v2 (b2); revoked c3
+    """
+  expect_run("--nodes 1 --canaries 1 --quorum 1", input, events)
+}
+
 test "a staging that waited gets its votes, whatever waited behind it" with scenarios {
   actions = [
     "revoke ff",
@@ -198,6 +236,63 @@ test "a report that finds every node down goes to the first that restarts" with 
       507  n3 is in epoch 0 with baseline v1 (a1)
     """
   expect_run("--nodes 3 --canaries 5 --quorum 3", input, events)
+}
+
+test "a rollout that begins with every node down gets through losses and crashes" with scenarios {
+  input = """
+    baseline v1 a1
+    stage v2 b2 epoch 1 at n1
+    crash n1
+    crash n2
+    crash n3
+    report c1 b2 epoch 1
+    report c2 b2 epoch 1
+    restart n2
+    restart n1
+    restart n3
+    wait 15
+    report c3 b2 epoch 1
+    retire epoch 0 at n3
+    wait 40
+    report kiosk a1 epoch 0
+    report meter b2 epoch 1
+    """
+  stdout = """
+    to replay: --seed 5 --nodes 3 --canaries 5 --quorum 3 --loss 30 --max-delay 4 --crash 2
+        0  the operator stages v2 (b2) for epoch 1 at n1
+        0  n1 crashed
+        0  n2 crashed
+        0  n3 crashed
+        0  n2 restarted in epoch 0
+        0  n2 judged c1 (b2) in epoch 1: unknown-epoch
+        0  n2 judged c2 (b2) in epoch 1: unknown-epoch
+        0  n1 restarted in epoch 0
+        0  n3 restarted in epoch 0
+        3  n2 crashed
+        8  n2 restarted in epoch 0
+       15  n1 judged c3 (b2) in epoch 1: unknown-epoch
+       15  the operator retires epoch 0 at n3
+       21  n3 promoted v2 (b2) for epoch 1
+       26  n1 crashed
+       27  n1 restarted in epoch 0
+       27  n2 promoted v2 (b2) for epoch 1
+       31  n1 promoted v2 (b2) for epoch 1
+       46  n2 crashed
+       53  n2 restarted in epoch 1
+       55  n1 judged kiosk (a1) in epoch 0: retired
+       55  n1 judged meter (b2) in epoch 1: pass
+       55  the script ends, and the faults stop
+       68  settled; the network lost 17 of 80 messages
+       68  candidate v2 (b2) for epoch 1: promoted
+       68  n1 is in epoch 1 with baseline v2 (b2); retired through epoch 0
+       68  n2 is in epoch 1 with baseline v2 (b2); retired through epoch 0
+       68  n3 is in epoch 1 with baseline v2 (b2); retired through epoch 0
+
+    """
+  with_tool(() => {
+    expect run_command("- --seed 5 --loss 30 --max-delay 4 --crash 2", input: input)
+      == CommandResult { stdout }
+  })
 }
 
 test "a report that finds every node down leaves a seed's later crashes as they were"

@@ -1,7 +1,7 @@
 // Promotions: each takes a quorum, they come in the order of their epochs, and all nodes agree.
 import random
 import server/scenarios { run_command }
-import ../main { lines_in, lines_of, matches_by, no_faults, with_tool }
+import ../main { expect_run, lines_in, lines_of, matches_by, no_faults, with_tool }
 import ../network { Percent }
 import ../rollout
 import ./events { final_states, read_event }
@@ -14,6 +14,40 @@ test "a node that's down doesn't hold up a quorum, and catches up later" with sc
     expect lines.count(line => line == "n1 is in epoch 1 with baseline v2 (b2)") == 2
     expect lines.has("n3 is in epoch 1 with baseline v2 (b2)")
   })
+}
+
+test "epochs are promoted in order, on matches that don't expire" with scenarios {
+  input = """
+    baseline v1 a1
+    stage v3 c3 epoch 2
+    report c1 c3 epoch 2
+    report c2 c3 epoch 2
+    report c1 b2 epoch 1
+    report c1 dead epoch 1
+    stage v2 b2 epoch 1
+    report c3 b2 epoch 1
+    report kiosk b2 epoch 1
+    report kiosk b2 epoch 2
+    """
+  events = """
+        0  the operator stages v3 (c3) for epoch 2
+        0  n1 judged c1 (c3) in epoch 2: unknown-epoch
+        0  n1 judged c2 (c3) in epoch 2: unknown-epoch
+        0  n1 judged c1 (b2) in epoch 1: unknown-epoch
+        0  n1 judged c1 (dead) in epoch 1: unknown-epoch
+        0  the operator stages v2 (b2) for epoch 1
+        0  n1 judged c3 (b2) in epoch 1: unknown-epoch
+        0  n1 promoted v2 (b2) for epoch 1
+        0  n1 promoted v3 (c3) for epoch 2
+        0  n1 judged kiosk (b2) in epoch 1: pass
+        0  n1 judged kiosk (b2) in epoch 2: drift
+        0  the script ends, and the faults stop
+        7  settled; the network lost 0 of 0 messages
+        7  candidate v3 (c3) for epoch 2: promoted
+        7  candidate v2 (b2) for epoch 1: promoted
+        7  n1 is in epoch 2 with baseline v3 (c3)
+    """
+  expect_run("--nodes 1 --canaries 3 --quorum 2", input, events)
 }
 
 type FewNodes = Int where 1 <= it <= 5

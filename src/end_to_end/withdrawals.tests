@@ -1,6 +1,6 @@
 // Withdrawals that come in time, and the log of those that don't.
 import server/scenarios { run_command }
-import ../main { lines_of, matches_by, no_faults, with_tool }
+import ../main { expect_run, lines_of, matches_by, no_faults, with_tool }
 
 test "a withdrawal that every node is told of beats any later match" (seed: u8) with scenarios {
   with_tool(() => {
@@ -24,6 +24,71 @@ test "a withdrawal stops a build that was staged again at just one node" with sc
   with_tool(() => {
     expect lines_of(no_faults, actions).last() == "n3 is in epoch 0 with baseline v1 (a1)"
   })
+}
+
+test "a withdrawal doesn't bring back the candidate that it replaced" with scenarios {
+  input = """
+    baseline v1 a1
+    stage v2 b2 epoch 1
+    report c1 b2 epoch 1
+    stage v3 c3 epoch 1
+    withdraw v3
+    report c2 b2 epoch 1
+    stage v4 d4 epoch 2
+    report c1 d4 epoch 2
+    report c2 d4 epoch 2
+    """
+  events = """
+        0  the operator stages v2 (b2) for epoch 1
+        0  n1 judged c1 (b2) in epoch 1: unknown-epoch
+        0  the operator stages v3 (c3) for epoch 1
+        0  n1 dropped v2 (b2) for epoch 1
+        0  the operator withdraws v3 (c3) for epoch 1
+        0  n1 dropped v3 (c3) for epoch 1
+        0  n1 judged c2 (b2) in epoch 1: unknown-epoch
+        0  the operator stages v4 (d4) for epoch 2
+        0  n1 judged c1 (d4) in epoch 2: unknown-epoch
+        0  n1 judged c2 (d4) in epoch 2: unknown-epoch
+        0  the script ends, and the faults stop
+        7  settled; the network lost 0 of 0 messages
+        7  candidate v2 (b2) for epoch 1: replaced by a later candidate
+        7  candidate v3 (c3) for epoch 1: withdrawn
+        7  candidate v4 (d4) for epoch 2: waiting for epoch 1
+        7  n1 is in epoch 0 with baseline v1 (a1)
+    """
+  expect_run("--nodes 1 --canaries 3 --quorum 2", input, events)
+}
+
+test "a withdrawal only takes the latest staging of its name" with scenarios {
+  input = """
+    baseline v1 a1
+    stage v2 b2 epoch 1
+    stage v2 b2 epoch 2
+    withdraw v2
+    report c1 b2 epoch 2
+    report c1 b2 epoch 1
+    show
+    stage v2 b2 epoch 2
+    """
+  events = """
+        0  the operator stages v2 (b2) for epoch 1
+        0  the operator stages v2 (b2) for epoch 2
+        0  the operator withdraws v2 (b2) for epoch 2
+        0  n1 dropped v2 (b2) for epoch 2
+        0  n1 judged c1 (b2) in epoch 2: unknown-epoch
+        0  n1 judged c1 (b2) in epoch 1: unknown-epoch
+        0  n1 promoted v2 (b2) for epoch 1
+        0  n1 is in epoch 1 with baseline v2 (b2)
+        0  the operator stages v2 (b2) for epoch 2
+        0  n1 promoted v2 (b2) for epoch 2
+        0  the script ends, and the faults stop
+        7  settled; the network lost 0 of 0 messages
+        7  candidate v2 (b2) for epoch 1: promoted
+        7  candidate v2 (b2) for epoch 2: withdrawn
+        7  candidate v2 (b2) for epoch 2: promoted
+        7  n1 is in epoch 2 with baseline v2 (b2)
+    """
+  expect_run("--nodes 1 --canaries 1 --quorum 1", input, events)
 }
 
 test "a withdrawal that comes after the promotion is logged, and changes nothing" with scenarios {
