@@ -3,6 +3,7 @@ import random
 import sim
 import system { FakeDisk, FakeLog }
 import ./node { ban_entry }
+import ./round { Fact }
 import ./samples { five_canaries, match_of, v1, v2, v3 }
 
 const lone_node = Fleet { nodes: 1, canaries: 1, quorum: 1, first_baseline: v1 }
@@ -42,6 +43,48 @@ test "a staging that was saved before they had quorums needs the fleet's" {
   saved = codec.from_hex("81abeda1025462bdf4c14b0f82b416ba750182df30f9ac42763242623201")
     else panic("it's hex")
   expect bytes.try_decode<Step>(saved) == Step { entries: [Entry { epoch: 1, fact: :staged(v2) }] }
+}
+
+// A record with every kind of entry, in hex, as it was written when bans were filed under epoch 0.
+const old_record = """
+  81abedaa025462bdf4c14b0f83b416ba75a9840182df30f9ac427632426232e001c18feb83b416ba75a9840182df30f9
+  ac427632426232e001c21d560083b416ba75a9840182df30f9ac427632426232e001c15d8883b416ba75a9840182df30
+  f9ac427632426232e001c14b0f83b416ba75a9840282df30f9ac4276334263330101c2611a0042633301c294a50083b4
+  16ba75a9840282df30f9ac4276334263330101c1a4bb83b416ba75a9840282df30f9ac4276334263330101c1b10bc162
+  940700c1b10bc1d4a742623200
+  """
+
+fn save_old_record() {
+  record = codec.from_hex(old_record.replace("\n", "")) else panic("it's hex")
+  var log = wal.open_blocking("data", "n1", _ => true)
+  log.append(record)
+}
+
+fn revoke_v3() {
+  var collector = Collector.open("data", lone_node, 0)
+  collector.learn([ban_entry(:revocation("c3"))])
+}
+
+test "an old log still opens, and so does one that has been added to since" {
+  boot = Candidate { ..v3, quorum: 1 }
+  facts: List<Fact> = [
+    :staged(v2),
+    :withdrawal(v2),
+    :refusal(0, v2),
+    :dropped(v2),
+    :staged(boot),
+    :measured(0, "c3"),
+    :vote(0, boot),
+    :promoted(boot),
+  ]
+  journal = facts.map(fact => Entry { epoch: 1, fact })
+    + [ban_entry(:retirement(7)), ban_entry(:revocation("b2"))]
+
+  save_old_record()
+  expect Collector.open("data", lone_node, 0).node.journal == journal
+  revoke_v3()
+  expect Collector.open("data", lone_node, 0).node.journal
+    == journal + [ban_entry(:revocation("c3"))]
 }
 
 test "a restarted node doesn't vote against itself" {
