@@ -7,7 +7,7 @@ const pair = Fleet { nodes: 1, canaries: 2, quorum: 2, first_baseline: v1 }
 
 fn node_with(candidate: Candidate, matches: [Canary]) -> Node {
   var node = Node.new(pair, 0)
-  node.learn([Entry { epoch: 1, fact: :staged(candidate) }])
+  node.take_instructions([Entry { epoch: 1, fact: :staged(candidate) }])
   for canary in matches { _ = node.take_report(match_of(canary, candidate)) }
   node
 }
@@ -185,7 +185,7 @@ test "a ban that a node forgets, or never hears, is caught" {
   ban = each(Ban.retirement(0), :revocation("b2"))
   var audit = audit_with([]), informed = Node.new(pair, 0)
   audit.see_ban(ban)
-  informed.learn([ban_entry(ban)])
+  informed.take_instructions([ban_entry(ban)])
   expect audit.check_settled(informed) succeeds
   expect audit.check_settled(Node.new(pair, 0)) fails :stalled
   expect check_restart(informed, Node.new(pair, 0)) fails :forgetful_restart

@@ -144,7 +144,7 @@ fn Cluster.tell(edit self, id: NodeId, instructions: [Entry]) {
   known_count = @machines[id].node().journal.size
   match edit @machines[id] {
     :down(outage) => outage.instructions.extend(instructions)
-    :up(collector) => collector.learn(instructions)
+    :up(collector) => collector.take_instructions(instructions)
   }
 
   @review(id, known_count)

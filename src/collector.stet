@@ -85,7 +85,7 @@ pub fn Collector.take_report(edit self, report: Report) -> Verdict {
 }
 
 // Takes an instruction from the operator, or all those that waited for a restart.
-pub fn Collector.learn(edit self, instructions: [Entry]) {
+pub fn Collector.take_instructions(edit self, instructions: [Entry]) {
   claim if succeeds { @is_saved() }
 
   // A withdrawal that comes too late never gets into the journal, so `save` won't log it.

@@ -13,7 +13,7 @@ with Fs, Disk, FileInfo, FileControl = FakeDisk.new(), Log = FakeLog.new()
 // Has canary 0 vote for v2, and then crashes.
 fn vote_for_v2(fleet: Fleet) -> Node {
   var collector = Collector.open("data", fleet, 0)
-  collector.learn([Entry { epoch: 1, fact: :staged(v2) }])
+  collector.take_instructions([Entry { epoch: 1, fact: :staged(v2) }])
   _ = collector.take_report(match_of(0, v2))
   collector.node
 }
@@ -31,7 +31,10 @@ test "a candidate's own quorum survives a power failure" {
   boot = Candidate { ..v2, quorum: 5 }
   for canary in 0..5 {
     var collector = Collector.open("data", fleet, 0)
-    if canary == 0 { collector.learn([Entry { epoch: 1, fact: :staged(boot) }]) }
+    if canary == 0 {
+      collector.take_instructions([Entry { epoch: 1, fact: :staged(boot) }])
+    }
+
     expect collector.take_report(match_of(canary, boot)) == :unknown_epoch
     Disk.restart(0)
   }
@@ -62,7 +65,7 @@ fn save_old_record() {
 
 fn revoke_v3() {
   var collector = Collector.open("data", lone_node, 0)
-  collector.learn([ban_entry(:revocation("c3"))])
+  collector.take_instructions([ban_entry(:revocation("c3"))])
 }
 
 test "an old log still opens, and so does one that has been added to since" {
@@ -90,7 +93,7 @@ test "an old log still opens, and so does one that has been added to since" {
 test "a restarted node doesn't vote against itself" {
   _ = vote_for_v2(five_canaries)
   var collector = Collector.open("data", five_canaries, 0)
-  collector.learn([Entry { epoch: 1, fact: :staged(v3) }])
+  collector.take_instructions([Entry { epoch: 1, fact: :staged(v3) }])
   _ = collector.take_report(match_of(0, v3))
   expect not collector.node.knows(Entry { epoch: 1, fact: :vote(0, v3) })
   expect not collector.node.knows(Entry { epoch: 1, fact: :refusal(0, v2) })
@@ -98,7 +101,7 @@ test "a restarted node doesn't vote against itself" {
 
 test "nothing is said until it's saved" {
   var collector = Collector.open("data", lone_node, 0)
-  collector.learn([Entry { epoch: 1, fact: :staged(v2) }])
+  collector.take_instructions([Entry { epoch: 1, fact: :staged(v2) }])
   Disk.failing_syncs = 1000
   expect collector.take_report(match_of(0, v2)) fails _
   expect collector.take_report(match_of(0, v2)) fails _
@@ -111,7 +114,7 @@ test "a node that carries on after its disk has failed still remembers all that 
   var collector = Collector.open("data", five_canaries, 0)
   var said = List<Entry>()
   simulate(() => {
-    collector.learn([Entry { epoch: 1, fact: :staged(v2) }]) catch _ {}
+    collector.take_instructions([Entry { epoch: 1, fact: :staged(v2) }]) catch _ {}
     for canary in [0, 3] {
       _ = collector.take_report(match_of(canary, v2)) catch _ {}
       said.extend(collector.gossip().entries) catch _ {}
@@ -130,9 +133,9 @@ test "a log from a fleet with a smaller quorum is refused" {
 
 test "each event is logged once, with its node" {
   var collector = Collector.open("data", lone_node, 0)
-  collector.learn([Entry { epoch: 1, fact: :staged(v2) }])
-  collector.learn([Entry { epoch: 1, fact: :withdrawal(v2) }])
-  collector.learn([Entry { epoch: 1, fact: :staged(v3) }])
+  collector.take_instructions([Entry { epoch: 1, fact: :staged(v2) }])
+  collector.take_instructions([Entry { epoch: 1, fact: :withdrawal(v2) }])
+  collector.take_instructions([Entry { epoch: 1, fact: :staged(v3) }])
   for _ in 0..2 { _ = collector.take_report(match_of(0, v3)) }
 
   expect Log.lines == [
@@ -154,7 +157,7 @@ test "bans survive a power failure, and are logged just when they're first heard
   _ = vote_for_v2(lone_node)
   for _ in 0..2 {
     var collector = Collector.open("data", lone_node, 0)
-    collector.learn([entries[0]])
+    collector.take_instructions([entries[0]])
     _ = collector.receive(Message { from: 1, reached: 1, entries })
   }
 
@@ -189,7 +192,7 @@ test "a withdrawal is logged if it's news, and whenever the operator gives it to
     }
 
     if is_from_operator {
-      collector.learn(withdrawals)
+      collector.take_instructions(withdrawals)
     } else {
       _ = collector.receive(Message { from: 1, reached: 0, entries: withdrawals })
     }
@@ -198,7 +201,7 @@ test "a withdrawal is logged if it's news, and whenever the operator gives it to
     expect collector.node.journal[journal.size..].all(entry => entry.epoch > reached)
 
     if step % 3 == 1 {
-      collector.learn([Entry { epoch: reached + 1, fact: :staged(v3) }])
+      collector.take_instructions([Entry { epoch: reached + 1, fact: :staged(v3) }])
       _ = collector.take_report(Report { ..match_of(0, v3), epoch: reached + 1 })
     }
   }

@@ -19,7 +19,7 @@ fn send(to: NodeId, message: Message) {
 
 fn instruct(edit collector: Collector, entry: Entry) {
   Outside.note_instruction(entry)
-  collector.learn([entry])
+  collector.take_instructions([entry])
   Outside.observe(collector.node)
 }
 

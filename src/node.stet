@@ -247,15 +247,6 @@ spec fn Node.has_held_back_since(self, before: Node) -> Bool {
   }
 }
 
-// Records what's new, and then casts the ballots and makes the promotions that follow from it.
-pub fn Node.learn(edit self, entries: [Entry]) {
-  claim @grew_from(old self, entries)
-  claim @has_heard(entries)
-
-  changed = @take_in(entries)
-  @decide_all(changed)
-}
-
 // Records what's new, and returns the epochs whose elections that bears on.
 fn Node.take_in(edit self, entries: [Entry]) -> Set<Epoch> {
   claim @grew_from(old self, entries)
@@ -380,7 +371,8 @@ pub fn Node.receive(edit self, message: Message) -> Message? {
 
   claim if result is some(notices) { @shares_bans(notices) }
 
-  @learn(message.entries)
+  changed = @take_in(message.entries)
+  @decide_all(changed)
   if message.reached < @epoch() { @notices_after(message.reached) } else { none }
 }
 

@@ -5,14 +5,14 @@ import ./samples { five_canaries, v1, v2, v3 }
 fn three_nodes() -> List<Node> { List.filled_by(3, id => Node.new(five_canaries, id)) }
 
 fn Node.stage(edit self, epoch: Epoch, candidate: Candidate) {
-  @learn([Entry { epoch, fact: :staged(candidate) }])
+  @take_instructions([Entry { epoch, fact: :staged(candidate) }])
 }
 
 fn Node.withdraw(edit self, epoch: Epoch, candidate: Candidate) {
-  @learn([Entry { epoch, fact: :withdrawal(candidate) }])
+  @take_instructions([Entry { epoch, fact: :withdrawal(candidate) }])
 }
 
-fn Node.ban(edit self, ban: Ban) { @learn([ban_entry(ban)]) }
+fn Node.ban(edit self, ban: Ban) { @take_instructions([ban_entry(ban)]) }
 
 fn Node.hear_matches(edit self, canaries: [Canary], epoch: Epoch, candidate: Candidate) {
   for canary in canaries {
@@ -302,6 +302,7 @@ test "a quorum that voted first outlasts a revocation, and a good build can foll
 }
 
 // Holding the votes back mustn't lose any, and nor may it let one through for the wrong candidate.
+// The reference hears the same entries in a message, all of which it records before it decides.
 test "several instructions at once end as if the node had heard them all before deciding" (
   seed: u64,
 ) {
@@ -322,7 +323,7 @@ test "several instructions at once end as if the node had heard them all before 
     })
 
     var expected = copy node
-    expected.learn(instructions)
+    _ = expected.receive(Message { from: 1, reached: 0, entries: instructions })
     node.take_instructions(instructions)
     expect expected.journal.all(entry => node.knows(entry))
 
