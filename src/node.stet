@@ -183,8 +183,8 @@ pub fn Node.take_report(edit self, report: Report) -> Verdict {
 
   // A measurement only bears on its own canary's ballot, unless that ends the election.
   reached = @epoch()
-  _ = @decide(report.epoch, only: canary)
-  if @epoch() > reached { @decide_next_epochs() }
+  _ = @record_proposals(report.epoch, only: canary)
+  if @epoch() > reached { @advance_epochs() }
   verdict
 }
 
@@ -211,21 +211,12 @@ pub fn Node.take_instructions(edit self, instructions: [Entry]) {
     }
   }
 
-  var changed = Set<Epoch>()
-  for at, entry in instructions {
-    invariant @grew_from(old self, instructions) and @has_heard(instructions[..at])
-    invariant @has_held_back_since(old self)
-
-    for epoch in changed {
-      while @decide(epoch, may_elect: false) {}
-    }
-
-    changed = @take_in([entry])
-  }
-
-  if instructions.size > 1 { changed.add(@epoch() + 1) }  // For the votes that were held back.
+  last = instructions.last() else return
+  held_back = @take_without_voting(instructions[..instructions.size - 1])
+  var changed = @record_news([last])
+  changed.add_all(held_back)
   spec informed = @journal
-  @decide_all(changed)
+  @decide_elections(changed)
 
   prove every entry in @journal {
     if entry.fact is :vote(_, candidate) and is_called_off(instructions, entry.epoch, candidate) {
@@ -240,6 +231,30 @@ pub fn Node.take_instructions(edit self, instructions: [Entry]) {
   }
 }
 
+// Refuses and drops what each instruction calls off before it goes on to the next, so candidates
+// are dropped in the order that they were called off. Returns the epochs in which it may have held
+// back a vote, which can only be the next one.
+fn Node.take_without_voting(edit self, instructions: [Entry]) -> Set<Epoch> {
+  require every entry in instructions { entry.fact is :staged(_) | :withdrawal(_) | :ban(_) }
+  claim @grew_from(old self, instructions)
+  claim @has_heard(instructions)
+  claim @has_held_back_since(old self)
+
+  var held_back = Set<Epoch>()
+  for at, instruction in instructions {
+    invariant @grew_from(old self, instructions) and @has_heard(instructions[..at])
+    invariant @has_held_back_since(old self)
+
+    changed = @record_news([instruction])
+    for epoch in changed {
+      while @record_proposals(epoch, may_elect: false) {}
+      if epoch == @epoch() + 1 { held_back.add(epoch) }
+    }
+  }
+
+  held_back
+}
+
 // The node has no new vote or promotion.
 spec fn Node.has_held_back_since(self, before: Node) -> Bool {
   @winners.size == before.winners.size and every entry in @journal {
@@ -247,8 +262,8 @@ spec fn Node.has_held_back_since(self, before: Node) -> Bool {
   }
 }
 
-// Records what's new, and returns the epochs whose elections that bears on.
-fn Node.take_in(edit self, entries: [Entry]) -> Set<Epoch> {
+// Records what's new, and decides nothing. Returns the epochs whose elections that bears on.
+fn Node.record_news(edit self, entries: [Entry]) -> Set<Epoch> {
   claim @grew_from(old self, entries)
   claim @has_heard(entries)
   claim @winners.size >= old @winners.size
@@ -272,31 +287,40 @@ fn Node.take_in(edit self, entries: [Entry]) -> Set<Epoch> {
   changed
 }
 
-fn Node.decide_all(edit self, epochs: Set<Epoch>) {
-  claim @grew_from(old self, [])
-  claim @winners.size >= old @winners.size
-
-  for epoch in epochs {
-    while @decide(epoch) {}
-  }
-
-  if not epochs.is_empty() { @decide_next_epochs() }
-}
-
 fn Node.open_elections_with(self, digest: Digest) -> List<Epoch> {
   @rounds.keys().filter(epoch => epoch > @epoch() and @rounds[epoch].has_staged(digest))
 }
 
-// A promotion opens the next election, whose evidence may be here already.
-fn Node.decide_next_epochs(edit self) {
+// Casts every ballot, and makes every drop and promotion, that follows from a change to these
+// epochs' elections.
+fn Node.decide_elections(edit self, epochs: Set<Epoch>) {
   claim @grew_from(old self, [])
   claim @winners.size >= old @winners.size
 
-  while @decide(@epoch() + 1) {}
+  for epoch in epochs {
+    while @record_proposals(epoch) {}
+  }
+
+  if not epochs.is_empty() { @advance_epochs() }
 }
 
-// Returns whether it recorded anything, which may allow more.
-fn Node.decide(edit self, epoch: Epoch, may_elect: Bool = true, only: Canary? = none) -> Bool {
+// Moves on by as many epochs as it can. Each promotion opens the next election, whose evidence may
+// be here already.
+fn Node.advance_epochs(edit self) {
+  claim @grew_from(old self, [])
+  claim @winners.size >= old @winners.size
+
+  while @record_proposals(@epoch() + 1) {}
+}
+
+// Goes once through one election's proposals. Returns whether it recorded any, which may allow
+// more.
+fn Node.record_proposals(
+  edit self,
+  epoch: Epoch,
+  may_elect: Bool = true,
+  only: Canary? = none,
+) -> Bool {
   claim @grew_from(old self, [])
   claim @winners.size >= old @winners.size
   claim if not may_elect { @has_held_back_since(old self) }
@@ -371,8 +395,8 @@ pub fn Node.receive(edit self, message: Message) -> Message? {
 
   claim if result is some(notices) { @shares_bans(notices) }
 
-  changed = @take_in(message.entries)
-  @decide_all(changed)
+  changed = @record_news(message.entries)
+  @decide_elections(changed)
   if message.reached < @epoch() { @notices_after(message.reached) } else { none }
 }
 

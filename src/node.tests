@@ -187,7 +187,7 @@ test "a report leaves nothing undecided" (seed: u64) {
       else => node.hear_matches([rng.below(5)], epoch, candidate)
     }
 
-    for open_epoch in 1..=3 { expect not node.decide(open_epoch) }
+    for open_epoch in 1..=3 { expect not node.record_proposals(open_epoch) }
   }
 }
 
