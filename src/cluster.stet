@@ -6,7 +6,7 @@ import ./audit { Audit, Violation }
 import ./collector { Collector }
 import ./fleet { Fleet, NodeId, node_name }
 import ./network { Delay, Envelope, Network, Percent }
-import ./node { Entry, Node, Report, ban_entry }
+import ./node { Entry, Instruction, Node, Report, ban_entry }
 import ./script { Action, Staging }
 import ./transcript
 
@@ -23,7 +23,7 @@ data WaitingReport { number: Int, report: Report }
 type Outage {
   last_seen: Node,  // This is only for the audit and the transcript. The restart reads the disk.
   ends_at: Int?,
-  instructions: List<Entry> = [],
+  instructions: List<Instruction> = [],
   reports: List<WaitingReport> = [],
 }
 
@@ -126,19 +126,19 @@ fn Machine.node(self) -> read Node {
   }
 }
 
-fn Cluster.instruct(edit self, entry: Entry, at: NodeId?) {
+fn Cluster.instruct(edit self, instruction: Instruction, at: NodeId?) {
   claim if audit.has_objected() { fails Violation(_) }
 
-  @audit.see_instruction(entry)
+  @audit.see_instruction(instruction)
   for id in 0..@machines.size {
     if at is none or at == id {
-      @audit.see_recipient(@machines[id].node(), entry)
-      @tell(id, [entry])
+      @audit.see_recipient(@machines[id].node(), instruction)
+      @tell(id, [instruction])
     }
   }
 }
 
-fn Cluster.tell(edit self, id: NodeId, instructions: [Entry]) {
+fn Cluster.tell(edit self, id: NodeId, instructions: [Instruction]) {
   claim if audit.has_objected() { fails Violation(_) }
 
   known_count = @machines[id].node().journal.size

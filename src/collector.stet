@@ -4,7 +4,7 @@ import logging
 import server/wal
 import ./firmware { Verdict }
 import ./fleet { Canary, Epoch, Fleet, NodeId, canary_name, node_name }
-import ./node { Entry, Message, Node, Report }
+import ./node { Entry, Instruction, Message, Node, Report }
 import ./round { Candidate }
 
 // What one step added to the journal. It's a single record, so a crash keeps all of it or none.
@@ -85,7 +85,7 @@ pub fn Collector.take_report(edit self, report: Report) -> Verdict {
 }
 
 // Takes an instruction from the operator, or all those that waited for a restart.
-pub fn Collector.take_instructions(edit self, instructions: [Entry]) {
+pub fn Collector.take_instructions(edit self, instructions: [Instruction]) {
   claim if succeeds { @is_saved() }
 
   // A withdrawal that comes too late never gets into the journal, so `save` won't log it.

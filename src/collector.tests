@@ -178,7 +178,7 @@ test "a withdrawal is logged if it's news, and whenever the operator gives it to
     reached = collector.node.epoch()
     journal = copy collector.node.journal
     is_from_operator = rng.chance(0.7)
-    withdrawals =
+    withdrawals: List<Instruction> =
       List.filled_by(rng.below(4), _ => Entry { epoch: rng.between(1, 3), fact: :withdrawal(v2) })
     for entry in withdrawals {
       is_logged = if entry.epoch <= reached { is_from_operator } else { not known.has(entry) }

@@ -6,7 +6,7 @@ import tasks
 import ./collector { Collector }
 import ./firmware { Baseline }
 import ./fleet { Epoch, NodeId }
-import ./node { Entry, Message, Report, ban_entry }
+import ./node { Entry, Instruction, Message, Report, ban_entry }
 import ./observer { Observer, Outside, three_canaries }
 import ./round { Candidate }
 import ./samples { v1, v2, v3 }
@@ -17,9 +17,9 @@ fn send(to: NodeId, message: Message) {
   if not sim.should_fail("send", kinds: [:lost_request]) { Outside.send(to, message) }
 }
 
-fn instruct(edit collector: Collector, entry: Entry) {
-  Outside.note_instruction(entry)
-  collector.take_instructions([entry])
+fn instruct(edit collector: Collector, instruction: Instruction) {
+  Outside.note_instruction(instruction)
+  collector.take_instructions([instruction])
   Outside.observe(collector.node)
 }
 

@@ -10,6 +10,11 @@ pub data Entry { epoch: Epoch, fact: Fact }
 
 pub fn ban_entry(ban: Ban) -> Entry { Entry { epoch: 0, fact: :ban(ban) } }
 
+// What the operator can tell a node.
+pub type Instruction = Entry where it.is_instruction()
+
+pub fn Entry.is_instruction(self) -> Bool { @fact is :staged(_) | :withdrawal(_) | :ban(_) }
+
 // `reached` is the sender's epoch, which tells the receiver what notices the sender lacks.
 pub data Message { from: NodeId, reached: Epoch, entries: List<Entry> }
 
@@ -75,8 +80,8 @@ pub spec fn Node.has_heard(self, entries: [Entry]) -> Bool {
 
 // It's never too late for a ban.
 spec fn is_timely_instruction(entry: Entry, reached: Int) -> Bool {
-  (entry.fact is :staged(_) | :withdrawal(_) and entry.epoch > reached)
-    or (entry.fact is :ban(_) and entry.epoch == 0)
+  entry.is_instruction()
+    and if entry.fact is :ban(_) { entry.epoch == 0 } else { entry.epoch > reached }
 }
 
 pub fn Node.new(fleet: Fleet, id: NodeId) -> Node {
@@ -190,8 +195,7 @@ pub fn Node.take_report(edit self, report: Report) -> Verdict {
 
 // Follows the operator's instructions in turn, but holds back its votes until it has the last,
 // which may call off a candidate that an earlier one staged.
-pub fn Node.take_instructions(edit self, instructions: [Entry]) {
-  require every entry in instructions { entry.fact is :staged(_) | :withdrawal(_) | :ban(_) }
+pub fn Node.take_instructions(edit self, instructions: [Instruction]) {
   claim @grew_from(old self, instructions)
   claim @has_heard(instructions)
 
@@ -234,8 +238,7 @@ pub fn Node.take_instructions(edit self, instructions: [Entry]) {
 // Refuses and drops what each instruction calls off before it goes on to the next, so candidates
 // are dropped in the order that they were called off. Returns the epochs in which it may have held
 // back a vote, which can only be the next one.
-fn Node.take_without_voting(edit self, instructions: [Entry]) -> Set<Epoch> {
-  require every entry in instructions { entry.fact is :staged(_) | :withdrawal(_) | :ban(_) }
+fn Node.take_without_voting(edit self, instructions: [Instruction]) -> Set<Epoch> {
   claim @grew_from(old self, instructions)
   claim @has_heard(instructions)
   claim @has_held_back_since(old self)

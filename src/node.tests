@@ -311,7 +311,7 @@ test "several instructions at once end as if the node had heard them all before 
   candidates = [v2, v3, Candidate { ..v2, serial: 3, quorum: 4 }]
   for _ in 0..8 {
     node.hear_matches(rng.sample([0, 1, 2, 3, 4], 3), rng.between(1, 2), candidates[rng.below(3)])
-    instructions = List.filled_by(rng.below(5), _ => {
+    instructions: List<Instruction> = List.filled_by(rng.below(5), _ => {
       epoch = rng.between(1, 2)
       candidate = candidates[rng.below(3)]
       match rng.below(12) {
@@ -337,8 +337,11 @@ test "several instructions at once end as if the node had heard them all before 
 test "a loser that's called off by an earlier instruction is dropped before the winner is promoted" {
   var node = node_after([])
   node.hear_matches([0, 1, 4], 1, v3)
-  stagings = [v3, v2].map(candidate => Entry { epoch: 1, fact: :staged(candidate) })
-  node.take_instructions(stagings + [ban_entry(:retirement(0))])
+  node.take_instructions([
+    Entry { epoch: 1, fact: :staged(v3) },
+    Entry { epoch: 1, fact: :staged(v2) },
+    ban_entry(:retirement(0)),
+  ])
   expect node.journal.filter(entry => entry.fact is :dropped(_) | :promoted(_))
     == [Entry { epoch: 1, fact: :dropped(v2) }, Entry { epoch: 1, fact: :promoted(v3) }]
 }

@@ -4,7 +4,7 @@
 import ./bans { Ban }
 import ./firmware { Baseline }
 import ./fleet { Canary, Epoch, Fleet, NodeId }
-import ./node { Entry, Message, Node, Report, holds }
+import ./node { Entry, Instruction, Message, Node, Report, holds }
 import ./round { Candidate }
 import ./rules { is_called_off, is_covered, knows, knows_ban, own_quorum }
 
@@ -13,7 +13,7 @@ pub type World {
   pub readonly nodes: List<Node>,
   pub readonly past: List<Node>,  // Every state that any node has been in, up to now.
   pub readonly sent: List<Message> = [],
-  pub readonly instructions: List<Entry> = [],  // The operator's stagings, withdrawals and bans.
+  pub readonly instructions: List<Instruction> = [],
   pub readonly reports: List<Report> = [],
 }
   claim @nodes.size == @fleet.nodes
@@ -53,8 +53,8 @@ spec fn are_genuine(
         nodes.get(fleet.home(canary)) is some(home) and home.journal.has(entry)
       :measured(canary, measurement) =>
         reports.has(Report { device: :canary(canary), epoch: entry.epoch, measurement })
-      :staged(_) | :withdrawal(_) | :ban(_) => instructions.has(entry)
       :dropped(_) | :promoted(_) => true  // Each node counts the ballots for itself.
+      else => instructions.has(entry)
     }
   }
 }
@@ -65,9 +65,7 @@ pub fn World.new(fleet: Fleet) -> World {
 }
 
 // A node that restarts may be given several at once.
-pub fn World.instruct(edit self, id: NodeId, instructions: [Entry]) {
-  require every entry in instructions { entry.fact is :staged(_) | :withdrawal(_) | :ban(_) }
-
+pub fn World.instruct(edit self, id: NodeId, instructions: [Instruction]) {
   @instructions.extend(instructions)
   @nodes[id].take_instructions(instructions)
   @past.push(@nodes[id])
