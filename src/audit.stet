@@ -4,7 +4,7 @@
 import ./bans { Ban }
 import ./firmware { Baseline, Digest, Verdict }
 import ./fleet { Canary, Epoch, Fleet, NodeId }
-import ./node { Entry, Node, Report }
+import ./node { Entry, Instruction, Node, Report }
 import ./round { Candidate }
 
 pub table Violation | message: Str {
@@ -47,17 +47,21 @@ pub fn Audit.new(fleet: Fleet) -> Audit {
 }
 
 // Notes an instruction as the operator gives it, whether or not it reaches any node.
-pub fn Audit.see_instruction(edit self, entry: Entry) {
-  if entry.fact is :staged(candidate) { @staged.get_or_insert(entry.epoch, Set()).add(candidate) }
-  if entry.fact is :withdrawal(candidate) { @withdrawn.add((entry.epoch, candidate)) }
-  if entry.fact is :ban(ban) { @bans.add(ban) }
+pub fn Audit.see_instruction(edit self, instruction: Instruction) {
+  if instruction is :election(epoch, :staged(candidate)) {
+    @staged.get_or_insert(epoch, Set()).add(candidate)
+  }
+
+  if instruction is :election(epoch, :withdrawal(candidate)) { @withdrawn.add((epoch, candidate)) }
+  if instruction is :ban(ban) { @bans.add(ban) }
 }
 
 // Notes that an instruction is for this node, which may be down. It has no use for one that it
 // knows already, or one about an epoch that it has reached.
-pub fn Audit.see_recipient(edit self, node: Node, entry: Entry) {
-  is_of_use = not node.knows(entry) and (entry.fact is :ban(_) or entry.epoch > node.epoch())
-  if is_of_use { @unread.get_or_insert(node.id, Set()).add(entry) }
+pub fn Audit.see_recipient(edit self, node: Node, instruction: Instruction) {
+  is_too_late = instruction is :election(epoch, _) and epoch <= node.epoch()
+  if is_too_late or node.knows(instruction) { return }
+  @unread.get_or_insert(node.id, Set()).add(instruction)
 }
 
 fn Audit.check_up_to_date(self, id: NodeId) {
@@ -99,30 +103,30 @@ fn Audit.right_verdict(self, id: NodeId, report: Report, reached: Epoch) -> Verd
 // Checks an entry that the node has just added to its journal.
 pub fn Audit.check_entry(edit self, node: Node, entry: Entry) {
   if edit @unread.get(node.id) is some(entries) { _ = entries.swap_remove(entry) }
-  if entry.fact is :ban(ban) { @check_ban(node.id, ban) }
+  if entry is :ban(ban) { @check_ban(node.id, ban) }
 
-  if entry.fact is :vote(canary, candidate) and node.fleet.home(canary) == node.id {
+  if entry is :election(_, :vote(canary, candidate)) and node.fleet.home(canary) == node.id {
     @check_up_to_date(node.id)
     if @heard.has((node.id, :revocation(candidate.baseline.digest))) { fail Violation.revoked_vote }
   }
 
-  if entry.fact is :dropped(candidate) {
-    @check_outcome(entry.epoch, candidate, false)
-    is_replaced = @newest(entry.epoch) is some(newest) and newest.serial > candidate.serial
+  if entry is :election(epoch, :dropped(candidate)) {
+    @check_outcome(epoch, candidate, false)
+    is_replaced = @newest(epoch) is some(newest) and newest.serial > candidate.serial
     is_revoked = @bans.has(:revocation(candidate.baseline.digest))
-    if not is_replaced and not is_revoked and not @withdrawn.has((entry.epoch, candidate)) {
+    if not is_replaced and not is_revoked and not @withdrawn.has((epoch, candidate)) {
       fail Violation.needless_drop
     }
   }
 
-  if entry.fact is :promoted(candidate) {
-    is_staged = @staged.get(entry.epoch) is some(candidates) and candidates.has(candidate)
+  if entry is :election(epoch, :promoted(candidate)) {
+    is_staged = @staged.get(epoch) is some(candidates) and candidates.has(candidate)
     if not is_staged { fail Violation.unstaged_winner }
-    @check_outcome(entry.epoch, candidate, true)
-    baseline = node.baseline(entry.epoch) else fail Violation.two_baselines
-    if @baselines.get_or_insert(entry.epoch, baseline) != baseline { fail Violation.two_baselines }
+    @check_outcome(epoch, candidate, true)
+    baseline = node.baseline(epoch) else fail Violation.two_baselines
+    if @baselines.get_or_insert(epoch, baseline) != baseline { fail Violation.two_baselines }
     if baseline != candidate.baseline { fail Violation.two_baselines }
-    if not @is_matched(entry.epoch, candidate) { fail Violation.no_quorum }
+    if not @is_matched(epoch, candidate) { fail Violation.no_quorum }
   }
 }
 

@@ -1,13 +1,12 @@
 // Real nodes break no rules, so these tests mislead the audit with nodes from separate fleets.
 import ./fleet { Count }
-import ./node { ban_entry }
 import ./samples { match_of, v1, v2, v3 }
 
 const pair = Fleet { nodes: 1, canaries: 2, quorum: 2, first_baseline: v1 }
 
 fn node_with(candidate: Candidate, matches: [Canary]) -> Node {
   var node = Node.new(pair, 0)
-  node.take_instructions([Entry { epoch: 1, fact: :staged(candidate) }])
+  node.take_instructions([:election(1, :staged(candidate))])
   for canary in matches { _ = node.take_report(match_of(canary, candidate)) }
   node
 }
@@ -15,9 +14,7 @@ fn node_with(candidate: Candidate, matches: [Canary]) -> Node {
 // An audit that has seen these candidates staged for epoch 1.
 fn audit_with(candidates: [Candidate]) -> Audit {
   var audit = Audit.new(pair)
-  for candidate in candidates {
-    audit.see_instruction(Entry { epoch: 1, fact: :staged(candidate) })
-  }
+  for candidate in candidates { audit.see_instruction(:election(1, :staged(candidate))) }
 
   audit
 }
@@ -29,7 +26,7 @@ fn Audit.see_matches(edit self, candidate: Candidate, canaries: [Canary]) {
 }
 
 fn Audit.see_promotion(edit self, candidate: Candidate) {
-  @check_entry(node_with(candidate, [0, 1]), Entry { epoch: 1, fact: :promoted(candidate) })
+  @check_entry(node_with(candidate, [0, 1]), :election(1, :promoted(candidate)))
 }
 
 test "a second baseline is caught" {
@@ -62,14 +59,14 @@ test "a wrong verdict is caught" {
 test "a dropped candidate's promotion is caught" {
   var audit = audit_with([v2])
   audit.see_matches(v2, [0, 1])
-  audit.see_instruction(Entry { epoch: 1, fact: :withdrawal(v2) })
-  audit.check_entry(node_with(v2, []), Entry { epoch: 1, fact: :dropped(v2) })
+  audit.see_instruction(:election(1, :withdrawal(v2)))
+  audit.check_entry(node_with(v2, []), :election(1, :dropped(v2)))
   expect audit.see_promotion(v2) fails :dropped_winner
 }
 
 test "a winner that was only staged for another epoch is caught" {
   var audit = audit_with([v3])
-  audit.see_instruction(Entry { epoch: 2, fact: :staged(v2) })
+  audit.see_instruction(:election(2, :staged(v2)))
   audit.see_matches(v2, [0, 1])
   expect audit.see_promotion(v2) fails :unstaged_winner
 }
@@ -77,8 +74,8 @@ test "a winner that was only staged for another epoch is caught" {
 test "a drop that the operator didn't bring about is caught" {
   var audit = audit_with([v2, v3])
   node = Node.new(pair, 0)
-  expect audit.check_entry(node, Entry { epoch: 1, fact: :dropped(v2) }) succeeds
-  expect audit.check_entry(node, Entry { epoch: 1, fact: :dropped(v3) }) fails :needless_drop
+  expect audit.check_entry(node, :election(1, :dropped(v2))) succeeds
+  expect audit.check_entry(node, :election(1, :dropped(v3))) fails :needless_drop
 }
 
 test "a forgotten vote is caught" {
@@ -104,7 +101,7 @@ test "a node that's left behind is caught" {
 // An audit of five canaries, which has seen the candidate staged, and so many of them match it.
 fn audit_of_five(usual_quorum: Count, candidate: Candidate, match_count: Size) -> Audit {
   var audit = Audit.new(Fleet { ..pair, canaries: 5, quorum: usual_quorum })
-  audit.see_instruction(Entry { epoch: 1, fact: :staged(candidate) })
+  audit.see_instruction(:election(1, :staged(candidate)))
   audit.see_matches(candidate, List.filled_by(match_count, canary => canary))
   audit
 }
@@ -112,7 +109,7 @@ fn audit_of_five(usual_quorum: Count, candidate: Candidate, match_count: Size) -
 test "a candidate is held to its own quorum, and is owed a promotion once it has it" {
   candidate = Candidate { ..v2, quorum: 4 }
   usual_quorum = Count(each(3, 5))
-  promotion = Entry { epoch: 1, fact: :promoted(candidate) }
+  promotion = Entry.election(1, :promoted(candidate))
 
   var short = audit_of_five(usual_quorum, candidate, 3)
   expect short.check_settled(Node.new(pair, 0)) succeeds
@@ -131,14 +128,14 @@ test "a winner that has lost its staging's quorum is caught" {
 test "a node whose baseline isn't the candidate that it promoted is caught" {
   var audit = audit_with([v2, v3])
   audit.see_matches(v2, [0, 1])
-  promotion = Entry { epoch: 1, fact: :promoted(v2) }
+  promotion = Entry.election(1, :promoted(v2))
   expect audit.check_entry(node_with(v3, [0, 1]), promotion) fails :two_baselines
 }
 
 // The operator gives the ban, and it reaches node 0.
 fn Audit.see_ban(edit self, ban: Ban) {
-  @see_instruction(ban_entry(ban))
-  @check_entry(Node.new(pair, 0), ban_entry(ban))
+  @see_instruction(:ban(ban))
+  @check_entry(Node.new(pair, 0), :ban(ban))
 }
 
 // The verdicts that the audit would take from a node, for the first baseline in epoch 0.
@@ -169,7 +166,7 @@ test "a verdict has to go by the bans that its own node has heard" {
 test "a ban that the operator never gave is caught" {
   var audit = audit_with([])
   audit.see_ban(:retirement(1))
-  entry = ban_entry(each(Ban.retirement(2), :revocation("a1")))
+  entry = Entry.ban(each(Ban.retirement(2), :revocation("a1")))
   expect audit.check_entry(Node.new(pair, 0), entry) fails :unordered_ban
 }
 
@@ -177,15 +174,15 @@ test "a revoked candidate may be dropped, and a new vote for it is caught" {
   var audit = audit_with([v2])
   audit.see_ban(:revocation("b2"))
   node = Node.new(pair, 0)
-  expect audit.check_entry(node, Entry { epoch: 1, fact: :dropped(v2) }) succeeds
-  expect audit.check_entry(node, Entry { epoch: 1, fact: :vote(0, v2) }) fails :revoked_vote
+  expect audit.check_entry(node, :election(1, :dropped(v2))) succeeds
+  expect audit.check_entry(node, :election(1, :vote(0, v2))) fails :revoked_vote
 }
 
 test "a ban that a node forgets, or never hears, is caught" {
   ban = each(Ban.retirement(0), :revocation("b2"))
   var audit = audit_with([]), informed = Node.new(pair, 0)
   audit.see_ban(ban)
-  informed.take_instructions([ban_entry(ban)])
+  informed.take_instructions([:ban(ban)])
   expect audit.check_settled(informed) succeeds
   expect audit.check_settled(Node.new(pair, 0)) fails :stalled
   expect check_restart(informed, Node.new(pair, 0)) fails :forgetful_restart
@@ -193,12 +190,12 @@ test "a ban that a node forgets, or never hears, is caught" {
 
 test "a vote or a verdict is caught until the node knows each instruction that it was given" {
   entry = each(
-    Entry { epoch: 1, fact: :withdrawal(v2) },
-    Entry { epoch: 2, fact: :staged(v3) },
-    ban_entry(:retirement(0)),
-    ban_entry(:revocation("ff")),
+    Entry.election(1, :withdrawal(v2)),
+    :election(2, :staged(v3)),
+    :ban(:retirement(0)),
+    :ban(:revocation("ff")),
   )
-  vote = Entry { epoch: 1, fact: :vote(0, v2) }
+  vote = Entry.election(1, :vote(0, v2))
   node = node_with(v2, [])
   var audit = audit_with([v2])
   audit.see_instruction(entry)

@@ -6,7 +6,7 @@ import ./audit { Audit, Violation }
 import ./collector { Collector }
 import ./fleet { Fleet, NodeId, node_name }
 import ./network { Delay, Envelope, Network, Percent }
-import ./node { Entry, Instruction, Node, Report, ban_entry }
+import ./node { Entry, Instruction, Node, Report }
 import ./script { Action, Staging }
 import ./transcript
 
@@ -64,16 +64,16 @@ pub fn Cluster.perform(edit self, action: Action) {
       :stage(staging, at) => {
         transcript.staging(@now, staging, at)
         @was_withdrawn[staging] = false
-        @instruct(Entry { epoch: staging.epoch, fact: :staged(staging.candidate) }, at)
+        @instruct(:election(staging.epoch, :staged(staging.candidate)), at)
       }
       :withdraw(staging, at) => {
         transcript.withdrawal(@now, staging, at)
         @was_withdrawn[staging] = true
-        @instruct(Entry { epoch: staging.epoch, fact: :withdrawal(staging.candidate) }, at)
+        @instruct(:election(staging.epoch, :withdrawal(staging.candidate)), at)
       }
       :ban(ban, at) => {
         transcript.ban(@now, ban, at)
-        @instruct(ban_entry(ban), at)
+        @instruct(:ban(ban), at)
       }
       :report(report, at) => {
         @report_count += 1

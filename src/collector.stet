@@ -5,12 +5,19 @@ import server/wal
 import ./firmware { Verdict }
 import ./fleet { Canary, Epoch, Fleet, NodeId, canary_name, node_name }
 import ./node { Entry, Instruction, Message, Node, Report }
-import ./round { Candidate }
+import ./old_step { StepV1 }
+import ./round { Candidate, Fact }
 
 // What one step added to the journal. It's a single record, so a crash keeps all of it or none.
 data Step { entries: List<Entry> }
 
-Step is Bytes
+Step is Bytes {
+  is_saved = true
+  version = 2
+  fn upgrade(take old: StepV1) -> Step {
+    Step { entries: old.entries.map(entry => entry.upgraded()) }
+  }
+}
 
 pub table DiskProblem | message: LogLine {
   not_durable         | "the disk has no room to make its log safe"
@@ -90,7 +97,7 @@ pub fn Collector.take_instructions(edit self, instructions: [Instruction]) {
 
   // A withdrawal that comes too late never gets into the journal, so `save` won't log it.
   for entry in instructions {
-    if entry.fact is :withdrawal(_) and entry.epoch <= @node.epoch() { @log_entry(entry) }
+    if entry is :election(epoch, :withdrawal(_)) and epoch <= @node.epoch() { @log_entry(entry) }
   }
 
   @node.take_instructions(instructions)
@@ -124,16 +131,22 @@ fn Collector.save(edit self) {
 }
 
 fn Collector.log_entry(self, entry: Entry) {
-  match entry.fact {
-    :staged(candidate) => @log_event("staged", entry.epoch, fields_of(candidate))
-    :withdrawal(candidate) => @log_event("withdrawal", entry.epoch, fields_of(candidate))
-    :dropped(candidate) => @log_event("dropped", entry.epoch, fields_of(candidate))
-    :promoted(candidate) => @log_event("promoted", entry.epoch, fields_of(candidate))
-    :vote(canary, candidate) => @log_ballot("voted", entry.epoch, canary, candidate)
-    :refusal(canary, candidate) => @log_ballot("refused", entry.epoch, canary, candidate)
-    :measured(_, _) => {}  // The node that judged the report has logged it.
+  match entry {
+    :election(epoch, fact) => @log_fact(epoch, fact)
     :ban(:retirement(epoch)) => @log_event("retirement", epoch, [])
     :ban(:revocation(digest)) => @log_event("revocation", none, [("digest", "{digest}")])
+  }
+}
+
+fn Collector.log_fact(self, epoch: Epoch, fact: Fact) {
+  match fact {
+    :staged(candidate) => @log_event("staged", epoch, fields_of(candidate))
+    :withdrawal(candidate) => @log_event("withdrawal", epoch, fields_of(candidate))
+    :dropped(candidate) => @log_event("dropped", epoch, fields_of(candidate))
+    :promoted(candidate) => @log_event("promoted", epoch, fields_of(candidate))
+    :vote(canary, candidate) => @log_ballot("voted", epoch, canary, candidate)
+    :refusal(canary, candidate) => @log_ballot("refused", epoch, canary, candidate)
+    :measured(_, _) => {}  // The node that judged the report has logged it.
   }
 }
 

@@ -2,7 +2,6 @@ import codec
 import random
 import sim
 import system { FakeDisk, FakeLog }
-import ./node { ban_entry }
 import ./round { Fact }
 import ./samples { five_canaries, match_of, v1, v2, v3 }
 
@@ -13,7 +12,7 @@ with Fs, Disk, FileInfo, FileControl = FakeDisk.new(), Log = FakeLog.new()
 // Has canary 0 vote for v2, and then crashes.
 fn vote_for_v2(fleet: Fleet) -> Node {
   var collector = Collector.open("data", fleet, 0)
-  collector.take_instructions([Entry { epoch: 1, fact: :staged(v2) }])
+  collector.take_instructions([:election(1, :staged(v2))])
   _ = collector.take_report(match_of(0, v2))
   collector.node
 }
@@ -23,7 +22,7 @@ test "votes and promotions survive a power failure" {
   before = vote_for_v2(fleet)
   Disk.restart(each(0..9))
   expect Collector.open("data", fleet, 0).node == before
-  expect before.knows(Entry { epoch: 1, fact: :vote(0, v2) })
+  expect before.knows(:election(1, :vote(0, v2)))
 }
 
 test "a candidate's own quorum survives a power failure" {
@@ -31,10 +30,7 @@ test "a candidate's own quorum survives a power failure" {
   boot = Candidate { ..v2, quorum: 5 }
   for canary in 0..5 {
     var collector = Collector.open("data", fleet, 0)
-    if canary == 0 {
-      collector.take_instructions([Entry { epoch: 1, fact: :staged(boot) }])
-    }
-
+    if canary == 0 { collector.take_instructions([:election(1, :staged(boot))]) }
     expect collector.take_report(match_of(canary, boot)) == :unknown_epoch
     Disk.restart(0)
   }
@@ -45,7 +41,7 @@ test "a candidate's own quorum survives a power failure" {
 test "a staging that was saved before they had quorums needs the fleet's" {
   saved = codec.from_hex("81abeda1025462bdf4c14b0f82b416ba750182df30f9ac42763242623201")
     else panic("it's hex")
-  expect bytes.try_decode<Step>(saved) == Step { entries: [Entry { epoch: 1, fact: :staged(v2) }] }
+  expect bytes.try_decode<Step>(saved) == Step { entries: [:election(1, :staged(v2))] }
 }
 
 // A record with every kind of entry, in hex, as it was written when bans were filed under epoch 0.
@@ -65,7 +61,7 @@ fn save_old_record() {
 
 fn revoke_v3() {
   var collector = Collector.open("data", lone_node, 0)
-  collector.take_instructions([ban_entry(:revocation("c3"))])
+  collector.take_instructions([:ban(:revocation("c3"))])
 }
 
 test "an old log still opens, and so does one that has been added to since" {
@@ -80,28 +76,27 @@ test "an old log still opens, and so does one that has been added to since" {
     :vote(0, boot),
     :promoted(boot),
   ]
-  journal = facts.map(fact => Entry { epoch: 1, fact })
-    + [ban_entry(:retirement(7)), ban_entry(:revocation("b2"))]
+  journal =
+    facts.map(fact => Entry.election(1, fact)) + [:ban(:retirement(7)), :ban(:revocation("b2"))]
 
   save_old_record()
   expect Collector.open("data", lone_node, 0).node.journal == journal
   revoke_v3()
-  expect Collector.open("data", lone_node, 0).node.journal
-    == journal + [ban_entry(:revocation("c3"))]
+  expect Collector.open("data", lone_node, 0).node.journal == journal + [:ban(:revocation("c3"))]
 }
 
 test "a restarted node doesn't vote against itself" {
   _ = vote_for_v2(five_canaries)
   var collector = Collector.open("data", five_canaries, 0)
-  collector.take_instructions([Entry { epoch: 1, fact: :staged(v3) }])
+  collector.take_instructions([:election(1, :staged(v3))])
   _ = collector.take_report(match_of(0, v3))
-  expect not collector.node.knows(Entry { epoch: 1, fact: :vote(0, v3) })
-  expect not collector.node.knows(Entry { epoch: 1, fact: :refusal(0, v2) })
+  expect not collector.node.knows(:election(1, :vote(0, v3)))
+  expect not collector.node.knows(:election(1, :refusal(0, v2)))
 }
 
 test "nothing is said until it's saved" {
   var collector = Collector.open("data", lone_node, 0)
-  collector.take_instructions([Entry { epoch: 1, fact: :staged(v2) }])
+  collector.take_instructions([:election(1, :staged(v2))])
   Disk.failing_syncs = 1000
   expect collector.take_report(match_of(0, v2)) fails _
   expect collector.take_report(match_of(0, v2)) fails _
@@ -114,7 +109,7 @@ test "a node that carries on after its disk has failed still remembers all that 
   var collector = Collector.open("data", five_canaries, 0)
   var said = List<Entry>()
   simulate(() => {
-    collector.take_instructions([Entry { epoch: 1, fact: :staged(v2) }]) catch _ {}
+    collector.take_instructions([:election(1, :staged(v2))]) catch _ {}
     for canary in [0, 3] {
       _ = collector.take_report(match_of(canary, v2)) catch _ {}
       said.extend(collector.gossip().entries) catch _ {}
@@ -133,9 +128,9 @@ test "a log from a fleet with a smaller quorum is refused" {
 
 test "each event is logged once, with its node" {
   var collector = Collector.open("data", lone_node, 0)
-  collector.take_instructions([Entry { epoch: 1, fact: :staged(v2) }])
-  collector.take_instructions([Entry { epoch: 1, fact: :withdrawal(v2) }])
-  collector.take_instructions([Entry { epoch: 1, fact: :staged(v3) }])
+  collector.take_instructions([:election(1, :staged(v2))])
+  collector.take_instructions([:election(1, :withdrawal(v2))])
+  collector.take_instructions([:election(1, :staged(v3))])
   for _ in 0..2 { _ = collector.take_report(match_of(0, v3)) }
 
   expect Log.lines == [
@@ -153,7 +148,7 @@ test "each event is logged once, with its node" {
 }
 
 test "bans survive a power failure, and are logged just when they're first heard" {
-  entries = [ban_entry(:retirement(7)), ban_entry(:revocation("b2"))]
+  entries = [Entry.ban(:retirement(7)), :ban(:revocation("b2"))]
   _ = vote_for_v2(lone_node)
   for _ in 0..2 {
     var collector = Collector.open("data", lone_node, 0)
@@ -179,13 +174,12 @@ test "a withdrawal is logged if it's news, and whenever the operator gives it to
     journal = copy collector.node.journal
     is_from_operator = rng.chance(0.7)
     withdrawals: List<Instruction> =
-      List.filled_by(rng.below(4), _ => Entry { epoch: rng.between(1, 3), fact: :withdrawal(v2) })
+      List.filled_by(rng.below(4), _ => Entry.election(rng.between(1, 3), :withdrawal(v2)))
     for entry in withdrawals {
-      is_logged = if entry.epoch <= reached { is_from_operator } else { not known.has(entry) }
+      :election(epoch, _) = entry else panic("a withdrawal has an epoch")
+      is_logged = if epoch <= reached { is_from_operator } else { not known.has(entry) }
       if is_logged {
-        expected.push(
-          `info: withdrawal node="n1" candidate="v2" digest="b2" ` + "epoch={entry.epoch}"
-        )
+        expected.push(`info: withdrawal node="n1" candidate="v2" digest="b2" ` + "epoch={epoch}")
       }
 
       known.add(entry)
@@ -198,10 +192,12 @@ test "a withdrawal is logged if it's news, and whenever the operator gives it to
     }
 
     expect Log.lines.filter(line => line.contains("withdrawal")).sorted() == expected.sorted()
-    expect collector.node.journal[journal.size..].all(entry => entry.epoch > reached)
+    expect collector.node.journal[journal.size..].all(
+      entry => entry is :election(epoch, _) and epoch > reached
+    )
 
     if step % 3 == 1 {
-      collector.take_instructions([Entry { epoch: reached + 1, fact: :staged(v3) }])
+      collector.take_instructions([:election(reached + 1, :staged(v3))])
       _ = collector.take_report(Report { ..match_of(0, v3), epoch: reached + 1 })
     }
   }

@@ -6,7 +6,7 @@ import tasks
 import ./collector { Collector }
 import ./firmware { Baseline }
 import ./fleet { Epoch, NodeId }
-import ./node { Entry, Instruction, Message, Report, ban_entry }
+import ./node { Entry, Instruction, Message, Report }
 import ./observer { Observer, Outside, three_canaries }
 import ./round { Candidate }
 import ./samples { v1, v2, v3 }
@@ -37,7 +37,7 @@ fn report_match(edit collector: Collector, epoch: Epoch, candidate: Candidate) {
 }
 
 fn offer(edit collector: Collector, epoch: Epoch, candidate: Candidate) {
-  instruct(edit collector, Entry { epoch, fact: :staged(candidate) })
+  instruct(edit collector, :election(epoch, :staged(candidate)))
   report_match(edit collector, epoch, candidate)
 }
 
@@ -123,10 +123,8 @@ const v4 = Candidate { serial: 3, baseline: Baseline { name: "v4", digest: "d4" 
 // A node that restarts goes through it all again.
 fn play_withdrawals(edit collector: Collector) {
   id = collector.node.id
-  instruct(edit collector, Entry { epoch: 1, fact: :staged(v2) })
-  if id > 0 {
-    instruct(edit collector, Entry { epoch: 1, fact: :withdrawal(v2) })
-  }
+  instruct(edit collector, :election(1, :staged(v2)))
+  if id > 0 { instruct(edit collector, :election(1, :withdrawal(v2))) }
 
   report_match(edit collector, 1, v2)
   talk(edit collector)
@@ -135,9 +133,7 @@ fn play_withdrawals(edit collector: Collector) {
   talk(edit collector)
   judge_device(edit collector)
 
-  if id == 0 {
-    instruct(edit collector, Entry { epoch: 2, fact: :withdrawal(v4) })
-  }
+  if id == 0 { instruct(edit collector, :election(2, :withdrawal(v4))) }
 
   offer(edit collector, 2, v4)
   sim.sleep(500ms)  // So the withdrawal only beats a node that's been held up.
@@ -148,7 +144,7 @@ fn play_withdrawals(edit collector: Collector) {
 test "whatever fails, two epochs with withdrawals keep every rule at every step" {
   set_time_limit(120s)
   sim.always(
-    () => Outside.keeps_rules() and not Outside.has_said(Entry { epoch: 1, fact: :promoted(v2) }),
+    () => Outside.keeps_rules() and not Outside.has_said(:election(1, :promoted(v2))),
     () => {
       simulate(() => sim.each_index(3, id => keep_running(id, :withdrawals)))
     },
@@ -159,10 +155,10 @@ test "if nothing fails, the first withdrawal is in time, and the second is too l
   sim.each_index(3, id => keep_running(id, :withdrawals))
   expect Outside.keeps_rules()
   expect [0, 1, 2].all(id => Outside.has_reached(id, 2))
-  expect Outside.has_said(Entry { epoch: 1, fact: :vote(0, v2) })
-  expect Outside.has_said(Entry { epoch: 1, fact: :dropped(v2) })
-  expect Outside.has_said(Entry { epoch: 1, fact: :promoted(v3) })
-  expect Outside.has_said(Entry { epoch: 2, fact: :refusal(0, v4) })
+  expect Outside.has_said(:election(1, :vote(0, v2)))
+  expect Outside.has_said(:election(1, :dropped(v2)))
+  expect Outside.has_said(:election(1, :promoted(v3)))
+  expect Outside.has_said(:election(2, :refusal(0, v4)))
   expect Outside.has_judged(1, :pass)
     and Outside.has_judged(2, :drift)
     and Outside.has_judged(2, :unknown_epoch)
@@ -180,9 +176,9 @@ fn judge_old_devices(edit collector: Collector) {
 fn play_bans(edit collector: Collector) {
   id = collector.node.id
   if collector.node.journal.is_empty() {
-    if id == 0 { instruct(edit collector, ban_entry(:retirement(1))) }
+    if id == 0 { instruct(edit collector, :ban(:retirement(1))) }
     if id == 2 {
-      instruct(edit collector, ban_entry(:revocation(v2.baseline.digest)))
+      instruct(edit collector, :ban(:revocation(v2.baseline.digest)))
     }
   }
 
@@ -210,8 +206,8 @@ test "if nothing fails, the revocation is too late for epoch 1, and in time for 
   sim.each_index(3, id => keep_running(id, :bans))
   expect Outside.keeps_rules()
   expect [0, 1, 2].all(id => Outside.has_reached(id, 1))
-  expect Outside.has_said(Entry { epoch: 1, fact: :refusal(2, v2) })
-  expect [0, 1, 2].all(canary => Outside.has_said(Entry { epoch: 2, fact: :refusal(canary, v2) }))
+  expect Outside.has_said(:election(1, :refusal(2, v2)))
+  expect [0, 1, 2].all(canary => Outside.has_said(:election(2, :refusal(canary, v2))))
   expect Outside.has_judged(0, :pass)
     and Outside.has_judged(0, :retired)
     and Outside.has_judged(1, :revoked)
@@ -225,22 +221,20 @@ const restaged_v2 = Candidate { ..v2, serial: 2, quorum: 2 }
 fn play_quorums(edit collector: Collector) {
   id = collector.node.id
   if id == 0 and collector.node.journal.is_empty() {
-    instruct(edit collector, Entry { epoch: 1, fact: :staged(unanimous_v2) })
+    instruct(edit collector, :election(1, :staged(unanimous_v2)))
   }
 
   if id < 2 { report_match(edit collector, 1, v2) }
   for _ in 0..2 { talk(edit collector) }
 
-  if id == 2 {
-    instruct(edit collector, Entry { epoch: 1, fact: :staged(restaged_v2) })
-  }
+  if id == 2 { instruct(edit collector, :election(1, :staged(restaged_v2))) }
 
   for _ in 0..4 { talk(edit collector) }
 }
 
 test "whatever fails, a candidate that needs every canary isn't promoted without one" {
   set_time_limit(120s)
-  early_promotion = Entry { epoch: 1, fact: :promoted(unanimous_v2) }
+  early_promotion = Entry.election(1, :promoted(unanimous_v2))
   sim.always(
     () => Outside.keeps_rules() and not Outside.has_said(early_promotion),
     () => {
@@ -253,11 +247,8 @@ test "if nothing fails, the staging with the lower quorum wins on the first one'
   sim.each_index(3, id => keep_running(id, :quorums))
   expect Outside.keeps_rules()
   expect [0, 1, 2].all(id => Outside.has_reached(id, 1))
-  expect [0, 1].all(canary => Outside.has_said(Entry {
-    epoch: 1,
-    fact: :vote(canary, unanimous_v2),
-  }))
+  expect [0, 1].all(canary => Outside.has_said(:election(1, :vote(canary, unanimous_v2))))
 
-  expect Outside.has_said(Entry { epoch: 1, fact: :dropped(unanimous_v2) })
-  expect Outside.has_said(Entry { epoch: 1, fact: :promoted(restaged_v2) })
+  expect Outside.has_said(:election(1, :dropped(unanimous_v2)))
+  expect Outside.has_said(:election(1, :promoted(restaged_v2)))
 }

@@ -5,15 +5,15 @@ import ./fleet { Canary, Epoch, Fleet, NodeId, canary_name }
 import ./round { Candidate, Fact, Round, is_decided_by }
 import ./rules { is_called_off, is_covered, is_lawful, knows_ban, may_follow, promotion_count }
 
-// A fact from the election for `epoch`. Bans are filed under epoch 0, which has no election.
-pub data Entry { epoch: Epoch, fact: Fact }
-
-pub fn ban_entry(ban: Ban) -> Entry { Entry { epoch: 0, fact: :ban(ban) } }
+// Something that a node knows: a fact of one epoch's election, or a ban, which is in none.
+pub type Entry = election(Epoch, Fact) | ban(Ban)
 
 // What the operator can tell a node.
 pub type Instruction = Entry where it.is_instruction()
 
-pub fn Entry.is_instruction(self) -> Bool { @fact is :staged(_) | :withdrawal(_) | :ban(_) }
+pub fn Entry.is_instruction(self) -> Bool {
+  self is :election(_, :staged(_) | :withdrawal(_)) | :ban(_)
+}
 
 // `reached` is the sender's epoch, which tells the receiver what notices the sender lacks.
 pub data Message { from: NodeId, reached: Epoch, entries: List<Entry> }
@@ -37,12 +37,10 @@ pub type Node {
   pub readonly bans: Bans = Bans.new(),
 }
   claim every _, round in @rounds { round.fleet == @fleet and round.node == @id }
-  claim every epoch: Epoch, ban: Ban { not holds(@rounds, epoch, :ban(ban)) }
-  claim every entry: Entry {
-    @journal.has(entry)
-      == (holds(@rounds, entry.epoch, entry.fact)
-        or (entry.epoch == 0 and entry.fact is :ban(ban) and @bans.heard.has(ban)))
+  claim every epoch: Epoch, fact: Fact {
+    @journal.has(:election(epoch, fact)) == holds(@rounds, epoch, fact)
   }
+  claim every ban: Ban { @journal.has(:ban(ban)) == @bans.heard.has(ban) }
 
   // The winners are exactly the promotions that it knows of.
   claim every at, winner in @winners { holds(@rounds, at + 1, :promoted(winner)) }
@@ -67,7 +65,9 @@ pub spec fn Node.grew_from(self, before: Node, heard: [Entry]) -> Bool {
     and before.journal.is_prefix_of(@journal)
     and every entry in before.journal { @journal.has(entry) }
     and every entry in @journal {
-      before.journal.has(entry) or heard.has(entry) or is_decided_by(@fleet, @id, entry.fact)
+      before.journal.has(entry)
+        or heard.has(entry)
+        or (entry is :election(_, fact) and is_decided_by(@fleet, @id, fact))
     }
 }
 
@@ -78,10 +78,9 @@ pub spec fn Node.has_heard(self, entries: [Entry]) -> Bool {
   }
 }
 
-// It's never too late for a ban.
+// An instruction is only too late if it's about an election that's over.
 spec fn is_timely_instruction(entry: Entry, reached: Int) -> Bool {
-  entry.is_instruction()
-    and if entry.fact is :ban(_) { entry.epoch == 0 } else { entry.epoch > reached }
+  entry.is_instruction() and not (entry is :election(epoch, _) and epoch <= reached)
 }
 
 pub fn Node.new(fleet: Fleet, id: NodeId) -> Node {
@@ -121,8 +120,10 @@ pub proof fn own_journal_restores(node: Node) {
 pub fn Node.epoch(self) -> Epoch { @winners.size }
 
 pub fn Node.knows(self, entry: Entry) -> Bool {
-  if entry.fact is :ban(ban) { return entry.epoch == 0 and @bans.heard.has(ban) }
-  @rounds.get(entry.epoch) is some(round) and round.facts.has(entry.fact)
+  match entry {
+    :election(epoch, fact) => @rounds.get(epoch) is some(round) and round.facts.has(fact)
+    :ban(ban) => @bans.heard.has(ban)
+  }
 }
 
 pub fn Node.votes(self, epoch: Epoch, candidate: Candidate) -> Int {
@@ -174,17 +175,14 @@ pub fn Node.judge(self, report: Report) -> Verdict {
 pub fn Node.take_report(edit self, report: Report) -> Verdict {
   claim result == (old self).judge(report)
   claim match report.device {
-    :canary(canary) => @grew_from(old self, [
-      Entry { epoch: report.epoch, fact: :measured(canary, report.measurement) },
-    ])
+    :canary(canary) =>
+      @grew_from(old self, [:election(report.epoch, :measured(canary, report.measurement))])
     :ordinary(_) => identical(self, old self)
   }
 
   verdict = @judge(report)
   :canary(canary) = report.device else return verdict
-  if not @record(Entry { epoch: report.epoch, fact: :measured(canary, report.measurement) }) {
-    return verdict
-  }
+  if not @record(:election(report.epoch, :measured(canary, report.measurement))) { return verdict }
 
   // A measurement only bears on its own canary's ballot, unless that ends the election.
   reached = @epoch()
@@ -201,7 +199,7 @@ pub fn Node.take_instructions(edit self, instructions: [Instruction]) {
 
   // Each new vote comes after all the instructions, but for those about an epoch that was over.
   claim every at, entry in @journal {
-    if entry.fact is :vote(_, _) and not (old @journal).has(entry) {
+    if entry is :election(_, :vote(_, _)) and not (old @journal).has(entry) {
       every instruction in instructions {
         if is_timely_instruction(instruction, old @winners.size) { @journal[..at].has(instruction) }
       }
@@ -210,7 +208,8 @@ pub fn Node.take_instructions(edit self, instructions: [Instruction]) {
 
   // So none is for a candidate that they withdraw, replace or revoke.
   claim every entry in @journal {
-    if entry.fact is :vote(_, candidate) and is_called_off(instructions, entry.epoch, candidate) {
+    if entry is :election(epoch, :vote(_, candidate))
+        and is_called_off(instructions, epoch, candidate) {
       (old @journal).has(entry)
     }
   }
@@ -223,14 +222,13 @@ pub fn Node.take_instructions(edit self, instructions: [Instruction]) {
   @decide_elections(changed)
 
   prove every entry in @journal {
-    if entry.fact is :vote(_, candidate) and is_called_off(instructions, entry.epoch, candidate) {
+    if entry is :election(epoch, :vote(_, candidate))
+        and is_called_off(instructions, epoch, candidate) {
       informed.has(entry)
     }
   } by {
-    if entry.fact is :vote(canary, candidate) and @fleet.home(canary) == @id {
-      rules.no_vote_against(
-        @fleet, instructions, informed, @journal, entry.epoch, canary, candidate,
-      )
+    if entry is :election(epoch, :vote(canary, candidate)) and @fleet.home(canary) == @id {
+      rules.no_vote_against(@fleet, instructions, informed, @journal, epoch, canary, candidate)
     }
   }
 }
@@ -261,7 +259,7 @@ fn Node.take_without_voting(edit self, instructions: [Instruction]) -> Set<Epoch
 // The node has no new vote or promotion.
 spec fn Node.has_held_back_since(self, before: Node) -> Bool {
   @winners.size == before.winners.size and every entry in @journal {
-    if entry.fact is :vote(_, _) | :promoted(_) { before.journal.has(entry) }
+    if entry is :election(_, :vote(_, _) | :promoted(_)) { before.journal.has(entry) }
   }
 }
 
@@ -270,7 +268,7 @@ fn Node.record_news(edit self, entries: [Entry]) -> Set<Epoch> {
   claim @grew_from(old self, entries)
   claim @has_heard(entries)
   claim @winners.size >= old @winners.size
-  claim if every entry in entries { entry.fact is not :vote(_, _) | :promoted(_) } {
+  claim if every entry in entries { entry is not :election(_, :vote(_, _) | :promoted(_)) } {
     @has_held_back_since(old self)
   }
 
@@ -280,10 +278,10 @@ fn Node.record_news(edit self, entries: [Entry]) -> Set<Epoch> {
     invariant @grew_from(old self, entries) and @has_heard(entries[..at])
 
     if not @record(entry) { continue }
-    match entry.fact {
+    match entry {
+      :election(epoch, _) => changed.add(epoch)
       :ban(:revocation(digest)) => changed.extend(@open_elections_with(digest))
       :ban(:retirement(_)) => {}
-      else => changed.add(entry.epoch)
     }
   }
 
@@ -332,7 +330,7 @@ fn Node.record_proposals(
   proposals = round.proposals(@bans, may_elect: may_elect and epoch == @epoch() + 1, only: only)
   var has_changed = false
   for fact in proposals {
-    if @record(Entry { epoch, fact }) { has_changed = true }
+    if @record(:election(epoch, fact)) { has_changed = true }
   }
 
   has_changed
@@ -348,20 +346,20 @@ fn Node.record(edit self, entry: Entry) -> Bool {
   claim result == may_follow(@fleet, @id, old @journal, entry)
   claim @journal == if result { old @journal + [entry] } else { old @journal }
 
-  if entry.fact is :ban(ban) {
-    if entry.epoch != 0 or not @bans.add(ban) { return false }
-    @journal.push(entry)
-    return true
+  match entry {
+    :election(epoch, fact) => {
+      if epoch <= @epoch() { return false }
+      if fact is :promoted(_) and epoch != @epoch() + 1 { return false }
+
+      edit round = @rounds.get_or_insert_by(epoch, () => Round.new(@fleet, @id))
+      proof rules.round_agrees(round, @bans, @journal, epoch, fact)
+      if not round.record(fact, @bans) { return false }
+      if fact is :promoted(winner) { @winners.push(winner) }
+    }
+    :ban(ban) => if not @bans.add(ban) { return false }
   }
 
-  if entry.epoch <= @epoch() { return false }
-  if entry.fact is :promoted(_) and entry.epoch != @epoch() + 1 { return false }
-
-  edit round = @rounds.get_or_insert_by(entry.epoch, () => Round.new(@fleet, @id))
-  proof rules.round_agrees(round, @bans, @journal, entry.epoch, entry.fact)
-  if not round.record(entry.fact, @bans) { return false }
   @journal.push(entry)
-  if entry.fact is :promoted(winner) { @winners.push(winner) }
   true
 }
 
@@ -379,10 +377,16 @@ pub fn Node.gossip(self) -> Message {
   claim every entry in result.entries { @journal.has(entry) }
   claim @shares_bans(result)
 
-  var entries = @bans.heard.map(ban => ban_entry(ban))
+  var entries = @bans.heard.map(ban => Entry.ban(ban))
   for epoch, round in @rounds {
+    invariant every entry in entries { @journal.has(entry) }
+
     if epoch <= @epoch() { continue }
-    for fact in round.facts { entries.push(Entry { epoch, fact }) }
+    for fact in round.facts {
+      invariant every entry in entries { @journal.has(entry) }
+
+      entries.push(:election(epoch, fact))
+    }
   }
 
   Message { from: @id, reached: @epoch(), entries }
@@ -409,11 +413,11 @@ fn Node.notices_after(self, reached: Epoch) -> Message {
   claim every entry in result.entries { @journal.has(entry) }
   claim @shares_bans(result)
 
-  var entries = @bans.heard.map(ban => ban_entry(ban))
+  var entries = @bans.heard.map(ban => Entry.ban(ban))
   for at in reached..@epoch() {
     epoch = at + 1
     round = @rounds.get(epoch) else panic("each winner came from its epoch's round")
-    for fact in round.notice(@winners[at]) { entries.push(Entry { epoch, fact }) }
+    for fact in round.notice(@winners[at]) { entries.push(:election(epoch, fact)) }
   }
 
   Message { from: @id, reached: @epoch(), entries }

@@ -5,14 +5,14 @@ import ./samples { five_canaries, v1, v2, v3 }
 fn three_nodes() -> List<Node> { List.filled_by(3, id => Node.new(five_canaries, id)) }
 
 fn Node.stage(edit self, epoch: Epoch, candidate: Candidate) {
-  @take_instructions([Entry { epoch, fact: :staged(candidate) }])
+  @take_instructions([:election(epoch, :staged(candidate))])
 }
 
 fn Node.withdraw(edit self, epoch: Epoch, candidate: Candidate) {
-  @take_instructions([Entry { epoch, fact: :withdrawal(candidate) }])
+  @take_instructions([:election(epoch, :withdrawal(candidate))])
 }
 
-fn Node.ban(edit self, ban: Ban) { @take_instructions([ban_entry(ban)]) }
+fn Node.ban(edit self, ban: Ban) { @take_instructions([:ban(ban)]) }
 
 fn Node.hear_matches(edit self, canaries: [Canary], epoch: Epoch, candidate: Candidate) {
   for canary in canaries {
@@ -95,7 +95,7 @@ test "a withdrawn candidate isn't promoted, and frees its voters" {
   talk(edit nodes)
   nodes[0].hear_matches([2, 3, 4], 1, v2)
   talk(edit nodes)
-  expect nodes.all(node => node.epoch() == 0 and node.knows(Entry { epoch: 1, fact: :dropped(v2) }))
+  expect nodes.all(node => node.epoch() == 0 and node.knows(:election(1, :dropped(v2))))
 
   nodes[1].stage(1, v3)
   nodes[1].hear_matches([0, 1, 2], 1, v3)
@@ -106,9 +106,9 @@ test "a withdrawn candidate isn't promoted, and frees its voters" {
 test "a withdrawal or a later candidate beats a match that comes in the same message" {
   var node = Node.new(five_canaries, 0)
   facts: List<Fact> = [:staged(v2), :measured(0, "b2"), each(Fact.withdrawal(v2), :staged(v3))]
-  entries = facts.map(fact => Entry { epoch: 1, fact })
+  entries = facts.map(fact => Entry.election(1, fact))
   expect node.receive(Message { from: 1, reached: 0, entries }) is none
-  expect node.knows(Entry { epoch: 1, fact: :refusal(0, v2) })
+  expect node.knows(:election(1, :refusal(0, v2)))
 }
 
 test "a quorum that nobody has counted yet outlasts a withdrawal and a rival" {
@@ -156,7 +156,7 @@ test "a node that never heard the staging takes a promotion by its lower quorum"
   talk(edit nodes, among: [0, 1])
   talk(edit nodes)
   expect nodes[2].winners == [urgent]
-  expect not nodes[2].knows(Entry { epoch: 1, fact: :staged(urgent) })
+  expect not nodes[2].knows(:election(1, :staged(urgent)))
 }
 
 test "a journal restores its node, unless it breaks the rules" {
@@ -168,7 +168,7 @@ test "a journal restores its node, unless it breaks the rules" {
   expect Node.restore(five_canaries, 0, journal) == nodes[0]
   expect Node.restore(five_canaries, 0, journal + journal) == nodes[0]
 
-  without_votes = journal.filter(entry => entry.fact is not :vote(_, _))
+  without_votes = journal.filter(entry => entry is not :election(_, :vote(_, _)))
   expect Node.restore(five_canaries, 0, without_votes) is none
 }
 
@@ -247,10 +247,10 @@ test "a ban spreads when no election is open, is only kept once, and needs no an
     expect nodes[from + 1].receive(message) is none
   }
 
-  expect nodes[2].knows(ban_entry(ban))
+  expect nodes[2].knows(:ban(ban))
   nodes[2].ban(ban)
   talk(edit nodes)
-  expect nodes[2].journal == journal + [ban_entry(ban)]
+  expect nodes[2].journal == journal + [:ban(ban)]
 }
 
 test "a revocation drops its candidates in every epoch at once, whenever they're staged" {
@@ -262,8 +262,8 @@ test "a revocation drops its candidates in every epoch at once, whenever they're
   node.stage(2, v3)
   node.stage(3, hotfix)
   if not is_revoked_first { node.ban(:revocation("b2")) }
-  expect node.journal.filter(entry => entry.fact is :dropped(_))
-    == [Entry { epoch: 1, fact: :dropped(v2) }, Entry { epoch: 3, fact: :dropped(hotfix) }]
+  expect node.journal.filter(entry => entry is :election(_, :dropped(_)))
+    == [:election(1, :dropped(v2)), :election(3, :dropped(hotfix))]
 }
 
 test "a revoked candidate still replaces an earlier one" {
@@ -272,15 +272,15 @@ test "a revoked candidate still replaces an earlier one" {
   node.stage(1, v2)
   node.stage(1, v3)
   node.hear_matches([0, 1, 2], 1, each(v2, v3))
-  expect node.epoch() == 0 and node.knows(Entry { epoch: 1, fact: :dropped(v2) })
+  expect node.epoch() == 0 and node.knows(:election(1, :dropped(v2)))
 }
 
 test "a revocation beats a match that comes in the same message" {
   var node = Node.new(five_canaries, 0)
-  var entries = [Fact.staged(v2), :measured(0, "b2")].map(fact => Entry { epoch: 1, fact })
-  entries.insert(each(0..=2), ban_entry(:revocation("b2")))
+  var entries = [Fact.staged(v2), :measured(0, "b2")].map(fact => Entry.election(1, fact))
+  entries.insert(each(0..=2), :ban(:revocation("b2")))
   expect node.receive(Message { from: 1, reached: 0, entries }) is none
-  expect node.knows(Entry { epoch: 1, fact: :refusal(0, v2) })
+  expect node.knows(:election(1, :refusal(0, v2)))
 }
 
 test "a quorum that voted first outlasts a revocation, and a good build can follow" {
@@ -315,10 +315,10 @@ test "several instructions at once end as if the node had heard them all before 
       epoch = rng.between(1, 2)
       candidate = candidates[rng.below(3)]
       match rng.below(12) {
-        0..=7 => Entry { epoch, fact: :staged(candidate) }
-        8..=9 => Entry { epoch, fact: :withdrawal(candidate) }
-        10 => ban_entry(:retirement(epoch))
-        else => ban_entry(:revocation(candidate.baseline.digest))
+        0..=7 => Entry.election(epoch, :staged(candidate))
+        8..=9 => Entry.election(epoch, :withdrawal(candidate))
+        10 => :ban(:retirement(epoch))
+        else => :ban(:revocation(candidate.baseline.digest))
       }
     })
 
@@ -329,8 +329,8 @@ test "several instructions at once end as if the node had heard them all before 
 
     // It may also have refused and dropped a loser, before the winner closed that election.
     extras = node.journal.filter(entry => not expected.knows(entry))
-    expect extras.all(entry => entry.fact is :refusal(_, _) | :dropped(_))
-    expect extras.all(entry => entry.epoch <= expected.epoch())
+    expect extras.all(entry => entry is :election(_, :refusal(_, _) | :dropped(_)))
+    expect extras.all(entry => entry is :election(epoch, _) and epoch <= expected.epoch())
   }
 }
 
@@ -338,10 +338,10 @@ test "a loser that's called off by an earlier instruction is dropped before the 
   var node = node_after([])
   node.hear_matches([0, 1, 4], 1, v3)
   node.take_instructions([
-    Entry { epoch: 1, fact: :staged(v3) },
-    Entry { epoch: 1, fact: :staged(v2) },
-    ban_entry(:retirement(0)),
+    :election(1, :staged(v3)),
+    :election(1, :staged(v2)),
+    :ban(:retirement(0)),
   ])
-  expect node.journal.filter(entry => entry.fact is :dropped(_) | :promoted(_))
-    == [Entry { epoch: 1, fact: :dropped(v2) }, Entry { epoch: 1, fact: :promoted(v3) }]
+  expect node.journal.filter(entry => entry is :election(_, :dropped(_) | :promoted(_)))
+    == [:election(1, :dropped(v2)), :election(1, :promoted(v3))]
 }

@@ -3,7 +3,7 @@
 import ./bans { Ban }
 import ./firmware { Baseline, Verdict }
 import ./fleet { Epoch, Fleet, NodeId }
-import ./node { Entry, Message, Node, Report, ban_entry }
+import ./node { Entry, Message, Node, Report }
 import ./samples { v1 }
 
 pub const three_canaries = Fleet { nodes: 3, canaries: 3, quorum: 2, first_baseline: v1 }
@@ -56,7 +56,7 @@ pub fn Observer.note_verdict(
   reached: Epoch,
   verdict: Verdict,
 ) {
-  bans = @said.filter_map(((speaker, entry)) => if speaker == id and entry.fact is :ban(ban) {
+  bans = @said.filter_map(((speaker, entry)) => if speaker == id and entry is :ban(ban) {
     ban
   } else {
     none
@@ -70,10 +70,10 @@ pub fn Observer.observe(edit self, node: Node) {
   for at, winner in node.winners { @baselines.add((at + 1, winner.baseline)) }
   if @said.any(((id, entry)) => id == node.id and not node.knows(entry)) { @has_forgotten = true }
   for entry in node.journal {
-    if entry.fact is :vote(canary, candidate)
+    if entry is :election(_, :vote(canary, candidate))
         and canary == node.id
         and not @said.has((node.id, entry))
-        and @said.has((node.id, ban_entry(:revocation(candidate.baseline.digest)))) {
+        and @said.has((node.id, :ban(:revocation(candidate.baseline.digest)))) {
       @has_voted_for_revoked = true
     }
 
@@ -85,7 +85,9 @@ pub fn Observer.has_said(self, entry: Entry) -> Bool { @said.any(((_, said)) => 
 
 pub fn Observer.has_reached(self, id: NodeId, epoch: Epoch) -> Bool {
   @said.any(
-    ((speaker, entry)) => speaker == id and entry.epoch == epoch and entry.fact is :promoted(_)
+    ((speaker, entry)) => speaker == id
+      and entry is :election(reached, :promoted(_))
+      and reached == epoch
   )
 }
 
@@ -98,7 +100,7 @@ pub fn Observer.has_judged(self, epoch: Epoch, verdict: Verdict) -> Bool {
 pub fn Observer.keeps_rules(self) -> Bool {
   not @has_forgotten
     and not @has_voted_for_revoked
-    and @said.all(((_, entry)) => entry.fact is not :ban(_) or @instructions.has(entry))
+    and @said.all(((_, entry)) => entry is not :ban(_) or @instructions.has(entry))
     and @baselines.all(a => @baselines.all(b => a.0 != b.0 or a.1 == b.1))
     and @said.all(((_, entry)) => @is_fair_promotion(entry))
     and @judgments.all(judgment => @is_right(judgment))
@@ -106,8 +108,7 @@ pub fn Observer.keeps_rules(self) -> Bool {
 
 // It's true of any entry that isn't a promotion.
 fn Observer.is_fair_promotion(self, entry: Entry) -> Bool {
-  :promoted(winner) = entry.fact else return true
-  epoch = entry.epoch
+  :election(epoch, :promoted(winner)) = entry else return true
   match_count = @reports.count(report => {
     report.device is :canary(_)
       and report.epoch == epoch
@@ -115,8 +116,8 @@ fn Observer.is_fair_promotion(self, entry: Entry) -> Bool {
   })
 
   match_count >= (winner.quorum else three_canaries.quorum)
-    and @instructions.has(Entry { epoch, fact: :staged(winner) })
-    and not @has_said(Entry { epoch, fact: :dropped(winner) })
+    and @instructions.has(:election(epoch, :staged(winner)))
+    and not @has_said(:election(epoch, :dropped(winner)))
 }
 
 fn Observer.is_right(self, judgment: Judgment) -> Bool {

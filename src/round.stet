@@ -4,7 +4,7 @@
 // never takes it back. Its own quorum of votes promotes the candidate. So many refusals that this
 // is out of reach drop it. A canary that has voted can't vote for another candidate until the first
 // is dropped, and any two quorums share a canary, so at most one candidate wins.
-import ./bans { Ban, Bans }
+import ./bans { Bans }
 import ./firmware { Baseline, Digest }
 import ./fleet { Canary, Count, Fleet, NodeId, is_quorum }
 
@@ -23,7 +23,6 @@ pub type Fact =
   | refusal(Canary, Candidate)
   | dropped(Candidate)
   | promoted(Candidate)
-  | ban(Ban)  // The node keeps these itself, and no Round takes one.
 
 // The facts are kept in the order they were recorded, so each comes after its evidence.
 pub type Round {
@@ -104,7 +103,7 @@ pub spec fn is_decided_by(fleet: Fleet, node: NodeId, fact: Fact) -> Bool {
   match fact {
     :vote(canary, _) | :refusal(canary, _) => fleet.home(canary) == node
     :dropped(_) | :promoted(_) => true
-    :staged(_) | :withdrawal(_) | :measured(_, _) | :ban(_) => false
+    :staged(_) | :withdrawal(_) | :measured(_, _) => false
   }
 }
 
@@ -149,7 +148,7 @@ pub fn Round.record(edit self, fact: Fact, bans: Bans) -> Bool {
         c => (old @facts).has(:refusal(c, candidate)),
       )
     }
-    :measured(_, _) | :dropped(_) | :promoted(_) | :ban(_) => {}
+    :measured(_, _) | :dropped(_) | :promoted(_) => {}
   }
 
   true
@@ -163,7 +162,6 @@ pub fn Round.allows(self, fact: Fact, bans: Bans) -> Bool {
     :dropped(candidate) =>
       @quorum_of(candidate) is some(quorum) and @refusals(candidate) > @fleet.canaries - quorum
     :promoted(candidate) => @quorum_of(candidate) is some(quorum) and @votes(candidate) >= quorum
-    :ban(_) => false
   }
 }
 

@@ -1,3 +1,4 @@
+import ./bans { Ban }
 import ./samples { five_canaries, v2, v3 }
 
 const no_bans = Bans.new()

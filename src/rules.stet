@@ -14,15 +14,15 @@ pub spec fn is_lawful(fleet: Fleet, id: NodeId, journal: [Entry]) -> Bool {
 pub spec fn may_follow(fleet: Fleet, id: NodeId, known: [Entry], entry: Entry) -> Bool {
   opaque
 
-  if entry.fact is :ban(_) { return entry.epoch == 0 and not known.has(entry) }
-  entry.epoch > promotion_count(known)
-    and (entry.fact is not :promoted(_) or entry.epoch == promotion_count(known) + 1)
+  :election(epoch, fact) = entry else return not known.has(entry)
+  epoch > promotion_count(known)
+    and (fact is not :promoted(_) or epoch == promotion_count(known) + 1)
     and not known.has(entry)
-    and has_grounds(fleet, id, known, entry.epoch, entry.fact)
+    and has_grounds(fleet, id, known, epoch, fact)
 }
 
 pub spec fn promotion_count(journal: [Entry]) -> Int {
-  journal.count(entry => entry.fact is :promoted(_))
+  journal.count(entry => entry is :election(_, :promoted(_)))
 }
 
 spec fn has_grounds(fleet: Fleet, id: NodeId, known: [Entry], epoch: Epoch, fact: Fact) -> Bool {
@@ -42,7 +42,6 @@ spec fn has_grounds(fleet: Fleet, id: NodeId, known: [Entry], epoch: Epoch, fact
       and range_list(0, fleet.canaries)
           .count(canary => knows(known, epoch, :vote(canary, candidate)))
         >= own_quorum(fleet, candidate)
-    :ban(_) => false
   }
 }
 
@@ -82,10 +81,10 @@ pub spec fn is_called_off(known: [Entry], epoch: Epoch, candidate: Candidate) ->
 }
 
 pub spec fn knows(known: [Entry], epoch: Epoch, fact: Fact) -> Bool {
-  known.has(Entry { epoch, fact })
+  known.has(:election(epoch, fact))
 }
 
-pub spec fn knows_ban(known: [Entry], ban: Ban) -> Bool { knows(known, 0, :ban(ban)) }
+pub spec fn knows_ban(known: [Entry], ban: Ban) -> Bool { known.has(:ban(ban)) }
 
 // There is a retirement that covers the epoch.
 pub spec fn is_covered(known: [Entry], epoch: Epoch) -> Bool {
@@ -96,7 +95,9 @@ pub spec fn is_covered(known: [Entry], epoch: Epoch) -> Bool {
 pub proof fn round_agrees(round: Round, bans: Bans, known: [Entry], epoch: Epoch, fact: Fact) {
   require every other: Fact { round.facts.has(other) == knows(known, epoch, other) }
   require every ban: Ban { bans.heard.has(ban) == knows_ban(known, ban) }
-  claim round.allows(fact, bans) == has_grounds(round.fleet, round.node, known, epoch, fact)
+  claim round.allows(fact, bans) == has_grounds(round.fleet, round.node, known, epoch, fact) by {
+    cases fact
+  }
 }
 
 // A journal that goes on from one in which a candidate is called off has no new vote of its node's
@@ -112,7 +113,7 @@ pub proof fn no_later_vote(
   require is_lawful(fleet, fleet.home(canary), journal), known.is_prefix_of(journal)
   require is_called_off(known, epoch, candidate)
 
-  spec vote = Entry { epoch, fact: :vote(canary, candidate) }
+  spec vote = Entry.election(epoch, :vote(canary, candidate))
   claim if journal.has(vote) { known.has(vote) }
 
   if journal.find(vote) is some(at) and at >= known.size {
@@ -133,7 +134,8 @@ pub proof fn no_vote_against(
 ) {
   require is_lawful(fleet, fleet.home(canary), journal), known.is_prefix_of(journal)
   require every entry in instructions {
-    if entry.epoch > promotion_count(known) and entry.fact is :staged(_) | :withdrawal(_) {
+    if entry is :election(its_epoch, :staged(_) | :withdrawal(_))
+        and its_epoch > promotion_count(known) {
       known.has(entry)
     }
   }
@@ -142,7 +144,7 @@ pub proof fn no_vote_against(
     if knows_ban(instructions, ban) { knows_ban(known, ban) }
   }
 
-  spec vote = Entry { epoch, fact: :vote(canary, candidate) }
+  spec vote = Entry.election(epoch, :vote(canary, candidate))
   claim if journal.has(vote) and is_called_off(instructions, epoch, candidate) { known.has(vote) }
 
   if journal.find(vote) is some(at)
@@ -160,7 +162,7 @@ pub proof fn refusal_has_cause(
   canary: Canary,
   candidate: Candidate,
 ) {
-  spec refusal = Entry { epoch, fact: :refusal(canary, candidate) }
+  spec refusal = Entry.election(epoch, :refusal(canary, candidate))
 
   require is_lawful(fleet, fleet.home(canary), journal), journal.has(refusal)
 

@@ -37,9 +37,10 @@ pub fn verdict(tick: Int, id: NodeId, report: Report, verdict: Verdict) {
 
 // Prints an entry that settles a candidate's fate. The others are only in the log.
 pub fn decision(tick: Int, id: NodeId, entry: Entry) {
-  (:promoted(candidate) | :dropped(candidate)) = entry.fact else return
-  verb = if entry.fact is :promoted(_) { "promoted" } else { "dropped" }
-  event(tick, "{node_name(id)} {verb} {describe(candidate.baseline)} for epoch {entry.epoch}")
+  :election(epoch, fact) = entry else return
+  (:promoted(candidate) | :dropped(candidate)) = fact else return
+  verb = if fact is :promoted(_) { "promoted" } else { "dropped" }
+  event(tick, "{node_name(id)} {verb} {describe(candidate.baseline)} for epoch {epoch}")
 }
 
 pub fn node_state(tick: Int, node: Node, is_up: Bool) {
@@ -71,7 +72,7 @@ pub fn fate(tick: Int, node: Node, staging: Staging, was_withdrawn: Bool) {
     "promoted by {which} staging, with quorum {twin.votes_needed(node.fleet)}"
   } else if winner is some(other) {
     "passed over for {describe(other.baseline)}"
-  } else if node.knows(Entry { epoch, fact: :dropped(candidate) }) {
+  } else if node.knows(:election(epoch, :dropped(candidate))) {
     "replaced by a later candidate"
   } else if epoch > node.epoch() + 1 {
     "waiting for epoch {epoch - 1}"

@@ -48,12 +48,12 @@ spec fn are_genuine(
   reports: [Report],
 ) -> Bool {
   every entry in entries {
-    match entry.fact {
-      :vote(canary, _) | :refusal(canary, _) =>
+    match entry {
+      :election(_, :vote(canary, _) | :refusal(canary, _)) =>
         nodes.get(fleet.home(canary)) is some(home) and home.journal.has(entry)
-      :measured(canary, measurement) =>
-        reports.has(Report { device: :canary(canary), epoch: entry.epoch, measurement })
-      :dropped(_) | :promoted(_) => true  // Each node counts the ballots for itself.
+      :election(epoch, :measured(canary, measurement)) =>
+        reports.has(Report { device: :canary(canary), epoch, measurement })
+      :election(_, :dropped(_) | :promoted(_)) => true  // Each node counts the ballots for itself.
       else => instructions.has(entry)
     }
   }
@@ -68,6 +68,11 @@ pub fn World.new(fleet: Fleet) -> World {
 pub fn World.instruct(edit self, id: NodeId, instructions: [Instruction]) {
   @instructions.extend(instructions)
   @nodes[id].take_instructions(instructions)
+  prove are_genuine(@nodes[id].journal, @fleet, @nodes, @instructions, @reports)
+  prove every node in @past {
+    are_genuine(node.journal, @fleet, @nodes, @instructions, @reports)
+  }
+
   @past.push(@nodes[id])
 }
 
@@ -125,7 +130,7 @@ pub proof fn retired_for_good(world: World, before: Node, last: Epoch, report: R
 
   // The node still has the retirement, and the promotion that took it past the epoch.
   now = world.nodes[before.id]
-  promotion = Entry { epoch: before.epoch(), fact: :promoted(before.winners[before.epoch() - 1]) }
+  promotion = Entry.election(before.epoch(), :promoted(before.winners[before.epoch() - 1]))
   prove now.journal.has(promotion)
   prove knows_ban(now.journal, :retirement(last))
 }
@@ -175,17 +180,18 @@ pub proof fn the_operator_staged_it(world: World, node: Node, epoch: Epoch) {
 
   spec winner = node.winners[epoch - 1]
   claim node.baseline(epoch) == winner.baseline
-  claim world.instructions.has(Entry { epoch, fact: :staged(winner) })
+  claim world.instructions.has(:election(epoch, :staged(winner)))
 
   // Some canary voted for it, and that canary's home had seen it staged.
   votes = node.rounds[epoch].facts
   prove every canary in 0..world.fleet.canaries {
     if votes.has(:vote(canary, winner)) {
-      world.instructions.has(Entry { epoch, fact: :staged(winner) })
+      world.instructions.has(:election(epoch, :staged(winner)))
     }
   } by {
     known_at_home(world, node, epoch, canary, winner)
     prove holds(world.nodes[world.fleet.home(canary)].rounds, epoch, :staged(winner))
+    prove knows(world.nodes[world.fleet.home(canary)].journal, epoch, :staged(winner))
   }
 }
 

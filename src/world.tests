@@ -3,7 +3,6 @@
 import random
 import ./firmware { Verdict }
 import ./fleet { Count }
-import ./node { ban_entry }
 import ./samples { v1 }
 
 type FewNodes = Int where 1 <= it <= 4
@@ -21,14 +20,14 @@ fn World.draw_candidate(self, edit rng: random.Rng, serial: Size) -> Candidate {
 }
 
 fn World.stage(edit self, id: NodeId, epoch: Epoch, candidate: Candidate) {
-  @instruct(id, [Entry { epoch, fact: :staged(candidate) }])
+  @instruct(id, [:election(epoch, :staged(candidate))])
 }
 
 fn World.withdraw(edit self, id: NodeId, epoch: Epoch, candidate: Candidate) {
-  @instruct(id, [Entry { epoch, fact: :withdrawal(candidate) }])
+  @instruct(id, [:election(epoch, :withdrawal(candidate))])
 }
 
-fn World.ban(edit self, id: NodeId, ban: Ban) { @instruct(id, [ban_entry(ban)]) }
+fn World.ban(edit self, id: NodeId, ban: Ban) { @instruct(id, [:ban(ban)]) }
 
 fn World.report_match(edit self, id: NodeId, canary: Canary, epoch: Epoch, candidate: Candidate) {
   @report(id, Report { device: :canary(canary), epoch, measurement: candidate.baseline.digest })
