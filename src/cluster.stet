@@ -7,6 +7,7 @@ import ./collector { Collector }
 import ./fleet { Fleet, NodeId, node_name }
 import ./network { Delay, Envelope, Network, Percent }
 import ./node { Entry, Instruction, Node, Report }
+import ./report_queue { ReportQueue }
 import ./script { Action, Staging }
 import ./transcript
 
@@ -16,15 +17,11 @@ const max_downtime = 30  // In ticks, after a crash that the script didn't ask f
 // `crash` is each running node's chance of crashing at each tick.
 pub data Faults { loss: Percent, max_delay: Delay, crash: Percent }
 
-// The reports that have to wait are numbered in the order they came.
-data WaitingReport { number: Int, report: Report }
-
-// Instructions and reports wait for a node that's down, and aren't lost.
+// A node's time down. The instructions that it's sent wait here, and aren't lost.
 type Outage {
   last_seen: Node,  // This is only for the audit and the transcript. The restart reads the disk.
   ends_at: Int?,
   instructions: List<Instruction> = [],
-  reports: List<WaitingReport> = [],
 }
 
 type Machine = up(Collector) | down(Outage)
@@ -37,14 +34,15 @@ pub type Cluster {
   network: Network,
   audit: Audit,
   machines: List<Machine>,
-  unclaimed: List<WaitingReport> = [],  // Those that named no node, and found them all down.
-  report_count: Int = 0,
+  waiting_reports: ReportQueue = ReportQueue.new(),
   was_withdrawn: Map<Staging, Bool> = Map(),  // For each candidate that the operator has staged.
   now: Int = 0,
   last_change: Int = 0,  // The last tick at which a node learned something.
 }
-  // A report that names no node never waits while a node is running.
-  claim @unclaimed.is_empty() or every machine in @machines { machine is :down(_) }
+  // No report waits while a node that may judge it is running.
+  claim every id, machine in @machines {
+    machine is :down(_) or not @waiting_reports.has_any_for(id)
+  }
 
 // The nodes keep their logs in `folder`, which has to be empty.
 pub fn Cluster.start(folder: Path, fleet: Fleet, faults: Faults, seed: u64) -> Cluster {
@@ -75,14 +73,7 @@ pub fn Cluster.perform(edit self, action: Action) {
         transcript.ban(@now, ban, at)
         @instruct(:ban(ban), at)
       }
-      :report(report, at) => {
-        @report_count += 1
-        if (at else @pick_node()) is some(id) {
-          @ask(id, report)
-        } else {
-          @unclaimed.push(WaitingReport { number: @report_count, report })
-        }
-      }
+      :report(report, at) => @deliver_or_queue_report(report, at)
       :crash(id) => @crash(id, ends_at: none)
       :restart(id) => @restart(id)
       :wait(ticks) => for _ in 0..ticks { @tick() }
@@ -162,15 +153,20 @@ fn Cluster.pick_node(edit self) -> NodeId? {
   @rng.choice(running)
 }
 
-fn Cluster.ask(edit self, id: NodeId, take report: Report) {
+fn Cluster.deliver_or_queue_report(edit self, take report: Report, at: NodeId?) {
   claim if audit.has_objected() { fails Violation(_) }
   claim if succeeds {
     Audit.check_verdict.calls.size == Collector.take_report.calls.size
   }
 
+  id = (at else @pick_node()) else {
+    @waiting_reports.add(report, at: none)
+    return
+  }
+
   known_count = @machines[id].node().journal.size
   match edit @machines[id] {
-    :down(outage) => outage.reports.push(WaitingReport { number: @report_count, report })
+    :down(_) => @waiting_reports.add(report, at: id)
     :up(collector) => {
       reached = collector.node.epoch()
       verdict = collector.take_report(report)
@@ -260,13 +256,13 @@ fn Cluster.restart(edit self, id: NodeId) {
 
   // The node is given all the instructions that waited, in one step, before any report.
   claim Cluster.tell.calls.size <= 1
-  claim before Cluster.ask(_, _, _) {
+  claim before Cluster.deliver_or_queue_report(_, _, _) {
     (old @machines)[id] is :down(outage) and Cluster.tell(_, id, outage.instructions) returned _
   }
 
   :down(outage) = @machines[id] else return
   instructions = outage.instructions
-  reports = (outage.reports + replace(edit @unclaimed, [])).sorted_by(waiting => waiting.number)
+  reports = @waiting_reports.take_for(id)
   collector = Collector.open(@folder, @fleet, id)
   transcript.event(@now, "{node_name(id)} restarted in epoch {collector.node.epoch()}")
   logging.info("restarted", [("node", "{node_name(id)}")])
@@ -274,7 +270,7 @@ fn Cluster.restart(edit self, id: NodeId) {
 
   @machines[id] = :up(collector)
   @tell(id, instructions)
-  for waiting in reports { @ask(id, waiting.report) }
+  for report in take reports { @deliver_or_queue_report(report, at: id) }
 }
 
 fn Cluster.show(self) {
