@@ -35,7 +35,8 @@ pub type Cluster {
   audit: Audit,
   machines: List<Machine>,
   waiting_reports: ReportQueue = ReportQueue.new(),
-  was_withdrawn: Map<Staging, Bool> = Map(),  // For each candidate that the operator has staged.
+  stagings: List<Staging> = [],  // In the order that the operator gave them.
+  withdrawn: Set<Staging> = Set(),
   now: Int = 0,
   last_change: Int = 0,  // The last tick at which a node learned something.
 }
@@ -61,17 +62,17 @@ pub fn Cluster.perform(edit self, action: Action) {
     match action {
       :stage(staging, at) => {
         transcript.staging(@now, staging, at)
-        @was_withdrawn[staging] = false
-        @instruct(:election(staging.epoch, :staged(staging.candidate)), at)
+        @stagings.push(staging)
+        @issue_instruction(:election(staging.epoch, :staged(staging.candidate)), at)
       }
       :withdraw(staging, at) => {
         transcript.withdrawal(@now, staging, at)
-        @was_withdrawn[staging] = true
-        @instruct(:election(staging.epoch, :withdrawal(staging.candidate)), at)
+        @withdrawn.add(staging)
+        @issue_instruction(:election(staging.epoch, :withdrawal(staging.candidate)), at)
       }
       :ban(ban, at) => {
         transcript.ban(@now, ban, at)
-        @instruct(:ban(ban), at)
+        @issue_instruction(:ban(ban), at)
       }
       :report(report, at) => @deliver_or_queue_report(report, at)
       :crash(id) => @crash(id, ends_at: none)
@@ -103,8 +104,8 @@ pub fn Cluster.settle(edit self) {
     @now,
     "settled; the network lost {@network.lost_count} of {@network.sent_count} messages",
   )
-  for staging, was_withdrawn in @was_withdrawn {
-    transcript.fate(@now, @machines[0].node(), staging, was_withdrawn)
+  for staging in @stagings {
+    transcript.fate(@now, @machines[0].node(), staging, was_withdrawn: @withdrawn.has(staging))
   }
 
   @show()
@@ -117,19 +118,20 @@ fn Machine.node(self) -> read Node {
   }
 }
 
-fn Cluster.instruct(edit self, instruction: Instruction, at: NodeId?) {
+// The operator gives an instruction to one node, or with no `at`, to them all.
+fn Cluster.issue_instruction(edit self, instruction: Instruction, at: NodeId?) {
   claim if audit.has_objected() { fails Violation(_) }
 
   @audit.see_instruction(instruction)
   for id in 0..@machines.size {
     if at is none or at == id {
       @audit.see_recipient(@machines[id].node(), instruction)
-      @tell(id, [instruction])
+      @deliver_or_queue_instructions(id, [instruction])
     }
   }
 }
 
-fn Cluster.tell(edit self, id: NodeId, instructions: [Instruction]) {
+fn Cluster.deliver_or_queue_instructions(edit self, id: NodeId, instructions: [Instruction]) {
   claim if audit.has_objected() { fails Violation(_) }
 
   known_count = @machines[id].node().journal.size
@@ -139,18 +141,6 @@ fn Cluster.tell(edit self, id: NodeId, instructions: [Instruction]) {
   }
 
   @review(id, known_count)
-}
-
-// A device that names no node finds one that's running, if there is one.
-fn Cluster.pick_node(edit self) -> NodeId? {
-  var running = List<NodeId>()
-  for id, machine in @machines {
-    if machine is :up(_) { running.push(id) }
-  }
-
-  // Every such report takes one draw. Leaving this one out would change what existing seeds replay.
-  if running.is_empty() { _ = @rng.below(@machines.size) }
-  @rng.choice(running)
 }
 
 fn Cluster.deliver_or_queue_report(edit self, take report: Report, at: NodeId?) {
@@ -176,6 +166,18 @@ fn Cluster.deliver_or_queue_report(edit self, take report: Report, at: NodeId?) 
   }
 
   @review(id, known_count)
+}
+
+// A device that names no node finds one that's running, if there is one.
+fn Cluster.pick_node(edit self) -> NodeId? {
+  var running = List<NodeId>()
+  for id, machine in @machines {
+    if machine is :up(_) { running.push(id) }
+  }
+
+  // Every such report takes one draw. Leaving this one out would change what existing seeds replay.
+  if running.is_empty() { _ = @rng.below(@machines.size) }
+  @rng.choice(running)
 }
 
 fn Cluster.tick(edit self) {
@@ -255,9 +257,10 @@ fn Cluster.restart(edit self, id: NodeId) {
   claim if succeeds { audit.check_restart.calls.size == Collector.open.calls.size }
 
   // The node is given all the instructions that waited, in one step, before any report.
-  claim Cluster.tell.calls.size <= 1
+  claim Cluster.deliver_or_queue_instructions.calls.size <= 1
   claim before Cluster.deliver_or_queue_report(_, _, _) {
-    (old @machines)[id] is :down(outage) and Cluster.tell(_, id, outage.instructions) returned _
+    (old @machines)[id] is :down(outage)
+      and Cluster.deliver_or_queue_instructions(_, id, outage.instructions) returned _
   }
 
   :down(outage) = @machines[id] else return
@@ -269,7 +272,7 @@ fn Cluster.restart(edit self, id: NodeId) {
   audit.check_restart(outage.last_seen, collector.node)
 
   @machines[id] = :up(collector)
-  @tell(id, instructions)
+  @deliver_or_queue_instructions(id, instructions)
   for report in take reports { @deliver_or_queue_report(report, at: id) }
 }
 
