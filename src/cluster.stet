@@ -7,6 +7,7 @@ import ./collector { Collector }
 import ./fleet { Fleet, NodeId, node_name }
 import ./network { Delay, Envelope, Network, Percent }
 import ./node { Entry, Instruction, Node, Report }
+import ./outcome { outcome_of }
 import ./report_queue { ReportQueue }
 import ./script { Action, Staging }
 import ./transcript
@@ -105,7 +106,8 @@ pub fn Cluster.settle(edit self) {
     "settled; the network lost {@network.lost_count} of {@network.sent_count} messages",
   )
   for staging in @stagings {
-    transcript.fate(@now, @machines[0].node(), staging, was_withdrawn: @withdrawn.has(staging))
+    outcome = outcome_of(@machines[0].node(), staging, was_withdrawn: @withdrawn.has(staging))
+    transcript.outcome(@now, staging, outcome)
   }
 
   @show()

@@ -4,6 +4,7 @@ import ./bans { Ban }
 import ./firmware { Baseline, Verdict }
 import ./fleet { NodeId, node_name }
 import ./node { Entry, Node, Report }
+import ./outcome { Outcome }
 import ./script { Staging }
 
 // A closed pipe makes this fail, where a print would end the program and leave the nodes' logs
@@ -53,35 +54,24 @@ pub fn node_state(tick: Int, node: Node, is_up: Bool) {
   event(tick, line)
 }
 
-// Prints what became of a candidate, going by a node that has settled.
-pub fn fate(tick: Int, node: Node, staging: Staging, was_withdrawn: Bool) {
-  Staging { epoch, candidate } = staging
-  winner = node.winners.get(epoch - 1)
+pub fn outcome(tick: Int, staging: Staging, outcome: Outcome) {
+  event(tick, "candidate {describe_staging(staging)}: {describe_outcome(outcome)}")
+}
 
-  // A withdrawal hasn't kept a build out if an earlier staging of it has won.
-  is_too_late =
-    winner is some(won) and won.baseline == candidate.baseline and won.serial <= candidate.serial
-  outcome = if node.bans.is_revoked(candidate.baseline.digest) {
-    if winner == candidate { "promoted, and revoked" } else { "revoked" }
-  } else if was_withdrawn {
-    if is_too_late { "promoted, as the withdrawal came too late" } else { "withdrawn" }
-  } else if winner == candidate {
-    "promoted"
-  } else if winner is some(twin) and twin.baseline == candidate.baseline {
-    which = if twin.serial > candidate.serial { "a later" } else { "an earlier" }
-    "promoted by {which} staging, with quorum {twin.votes_needed(node.fleet)}"
-  } else if winner is some(other) {
-    "passed over for {describe(other.baseline)}"
-  } else if node.knows(:election(epoch, :dropped(candidate))) {
-    "replaced by a later candidate"
-  } else if epoch > node.epoch() + 1 {
-    "waiting for epoch {epoch - 1}"
-  } else {
-    needed = candidate.votes_needed(node.fleet)
-    "waiting, with {node.votes(epoch, candidate)} of the {needed} votes that it needs"
+fn describe_outcome(outcome: Outcome) -> Text {
+  match outcome {
+    :promoted_and_revoked => "promoted, and revoked"
+    :revoked => "revoked"
+    :withdrawn_too_late => "promoted, as the withdrawal came too late"
+    :withdrawn => "withdrawn"
+    :promoted => "promoted"
+    :promoted_by_later_twin(quorum) => "promoted by a later staging, with quorum {quorum}"
+    :promoted_by_earlier_twin(quorum) => "promoted by an earlier staging, with quorum {quorum}"
+    :passed_over(winner) => "passed over for {describe(winner)}"
+    :replaced => "replaced by a later candidate"
+    :waiting_for_epoch(epoch) => "waiting for epoch {epoch}"
+    :waiting_for_votes(votes, needed) => "waiting, with {votes} of the {needed} votes that it needs"
   }
-
-  event(tick, "candidate {describe_staging(staging)}: {outcome}")
 }
 
 fn describe(baseline: Baseline) -> Text { "{baseline.name} ({baseline.digest})" }
