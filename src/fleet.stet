@@ -11,7 +11,7 @@ pub type Epoch = Size
 pub type Count = Int where 1 <= it <= 65_535
 
 pub data Fleet { nodes: Count, canaries: Count, quorum: Count, first_baseline: Baseline }
-  where quorum <= canaries < 2 * quorum
+  where is_quorum(quorum, canaries)
 
 // The smallest quorum that this many canaries allow.
 pub fn majority(canaries: Count) -> Count {

@@ -7,7 +7,7 @@ import system
 import ./audit { Violation }
 import ./cluster { Cluster, Faults }
 import ./collector
-import ./fleet { Count, Fleet }
+import ./fleet { Count, Fleet, is_quorum }
 import ./network { Delay, Percent }
 import ./rollout
 import ./script { InvalidLine, Script }
@@ -25,7 +25,7 @@ data Options {
   crash: Percent = 1,    // the percentage chance that a node crashes at each tick
   log: Bool,             // log each node's events on standard error
 }
-  where quorum is not some(count) or count <= canaries < 2 * count,
+  where quorum is not some(count) or is_quorum(count, canaries),
     "--quorum has to be more than half of the canaries, and at most all of them"
 
 Options is cli.Cli { script as "SCRIPT" }
