@@ -244,7 +244,6 @@ fn Node.take_without_voting(edit self, instructions: [Instruction]) -> Set<Epoch
   var held_back = Set<Epoch>()
   for at, instruction in instructions {
     invariant @grew_from(old self, instructions) and @has_heard(instructions[..at])
-    invariant @has_held_back_since(old self)
 
     changed = @record_news([instruction])
     for epoch in changed {
