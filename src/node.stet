@@ -214,6 +214,7 @@ pub fn Node.take_instructions(edit self, instructions: [Instruction]) {
     }
   }
 
+  // Nothing can overrule the last, so its refusals, drops and votes are all decided together.
   last = instructions.last() else return
   held_back = @take_without_voting(instructions[..instructions.size - 1])
   var changed = @record_news([last])
